@@ -1,0 +1,18 @@
+// Short ways to write what the tests expect.
+import ./trace { Change, Contents, Fingerprint }
+
+// Reads "a=1 b" as a with the fingerprint 1, and b absent.
+pub fn contents(text: Str) -> Contents {
+  var contents = Contents()
+  for word in text.words() {
+    (name, fingerprint) = word.cut('=')
+    contents[name] = fingerprint
+  }
+
+  contents
+}
+
+// Looks a name up in a world that's written as for `contents`.
+pub fn look_in(world: Str, name: Str) -> Fingerprint? { try contents(world).get(name) }
+
+pub fn change(name: Str, recorded: Str?, found: Str?) -> Change { Change { name, recorded, found } }
