@@ -1,5 +1,5 @@
 // Short ways to write what the tests expect.
-import ./trace { Change, Contents, Fingerprint }
+import ./trace { Change, Contents, Fingerprint, Trace }
 
 // Reads "a=1 b" as a with the fingerprint 1, and b absent.
 pub fn contents(text: Str) -> Contents {
@@ -16,3 +16,7 @@ pub fn contents(text: Str) -> Contents {
 pub fn look_in(world: Str, name: Str) -> Fingerprint? { try contents(world).get(name) }
 
 pub fn change(name: Str, recorded: Str?, found: Str?) -> Change { Change { name, recorded, found } }
+
+pub fn trace_of(recipe: Str, inputs: Str, outputs: Str) -> Trace {
+  Trace { recipe, inputs: contents(inputs), outputs: contents(outputs) }
+}

@@ -1,0 +1,60 @@
+import ./helpers { change, look_in, trace_of }
+
+// The caller has a copy of each fingerprint in `copies`.
+fn choice(traces: [Trace], recipe: Str, world: Str, copies: Str = "") -> Choice {
+  choose(traces, recipe, name => look_in(world, name), (_, wanted) => copies.words().has(wanted))
+}
+
+const newer = trace_of("r", "a=2 b=2 extra", "out=Y")
+const older = trace_of("r", "a=1 b=1", "out=X")
+
+expect choice([], "r", "") == :run([:no_trace])
+expect choice([trace_of("r", "", "")], "r", "") == :skip(0)
+
+test "any one trace that matches in full is enough to skip" {
+  expect choice([newer, older], "r", "a=2 b=2 out=Y") == :skip(0)
+  expect choice([newer, older], "r", "a=1 b=1 out=X unrelated=7") == :skip(1)
+}
+
+test "parts of different traces don't add up to a match" {
+  expect choice([newer, older], "r", "a=1 b=2 out=Y", "X Y")
+    == :run([:input_changed(change("a", "2", "1"))])
+  expect choice([newer, older], "r", "a=1 b=1 out=Y", "X Y")
+    == :restore(1, [change("out", "X", "Y")])
+}
+
+test "a new recipe forces a rerun" {
+  expect choice([newer], "s", "a=2 b=2 out=Y", "Y") == :run([:recipe_changed])
+}
+
+test "something that was absent forces a rerun when it appears" {
+  expect choice([newer], "r", "a=2 b=2 extra=1 out=Y", "Y")
+    == :run([:input_changed(change("extra", none, "1"))])
+}
+
+test "a restore lists only the outputs that differ, and needs a copy of each" {
+  trace = trace_of("r", "", "x=X y=Y z=Z")
+  expect choice([trace], "r", "x=X y=edited", "Y Z")
+    == :restore(0, [change("y", "Y", "edited"), change("z", "Z", none)])
+  expect choice([trace], "r", "x=X y=edited", "Y") == :run([:output_lost(change("z", "Z", none))])
+}
+
+test "an output that the task removed is restored without a copy" {
+  expect choice([trace_of("r", "", "old")], "r", "old=1") == :restore(0, [change("old", none, "1")])
+}
+
+test "of two traces that apply, the one that saves more work is chosen" {
+  traces = [trace_of("r", "a=1", "out=X"), trace_of("r", "b=1", "out=Y")]
+  expect choice(traces, "r", "a=1 b=1 out=Y", "X Y") == :skip(1)
+  expect choice(traces, "r", "a=1 b=1", "X Y") == :restore(0, [change("out", "X", none)])
+  expect choice(traces, "r", "a=1 b=1", "Y") == :restore(1, [change("out", "Y", none)])
+}
+
+test "a rerun gives every difference from the latest trace, and why an older one won't do" {
+  expect choice([Trace { ..newer, recipe: "s" }, older], "r", "a=1 b=1 out=Y") == :run([
+    :recipe_changed,
+    :input_changed(change("a", "2", "1")),
+    :input_changed(change("b", "2", "1")),
+    :output_lost(change("out", "X", "Y")),
+  ])
+}

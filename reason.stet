@@ -1,0 +1,35 @@
+// Why a task has to run.
+import ./trace { Change }
+
+// How a run ended, if it didn't leave a trace.
+pub type Setback = unfinished | failed | inputs_changed(List<Change>)
+
+// A changed recipe or input is measured against the trace that the task used most recently.
+pub type Reason =
+  | no_trace
+  | recipe_changed
+  | input_changed(Change)
+  | output_lost(Change)  // A trace would do, but this output differs and the caller has no copy.
+  | last_run(Setback)
+  | forced
+
+pub Reason is Shown {
+  fn text(self) -> Text {
+    match self {
+      :no_trace => "no run of it is recorded"
+      :recipe_changed => "its recipe changed"
+      :input_changed(change) => "input {change}"
+      :output_lost(change) =>
+        "output {change.name} isn't as recorded, and there's no copy to restore"
+      :last_run(:unfinished) => "its last run didn't finish"
+      :last_run(:failed) => "its last run failed"
+      :last_run(:inputs_changed(changes)) => {
+        "during its last run, {changes.map(change => "{change}").join(" and ")}"
+      }
+      :forced => "it was forced"
+    }
+  }
+}
+
+// Puts the reasons on one line, for a person to read.
+pub fn explain(reasons: [Reason]) -> Text { reasons.map(reason => "{reason}").join("; ") }
