@@ -13,6 +13,8 @@ pub type Reason =
   | last_run(Setback)
   | forced
 
+pub type Reasons = List<Reason> where not it.is_empty()
+
 pub Reason is Shown {
   fn text(self) -> Text {
     match self {

@@ -1,0 +1,114 @@
+import ./helpers { change, contents, look_in, trace_of }
+
+fn Record.run_of(edit self, task: Str, inputs: Str, outputs: Str) -> Run {
+  var run = @start(task, "r")
+  for name, found in contents(inputs) { run.read(name, found) }
+  for name, written in contents(outputs) { run.wrote(name, written) }
+  run
+}
+
+// Runs a task while nothing else changes.
+fn Record.ran(edit self, task: Str, inputs: Str, outputs: Str) {
+  run = @run_of(task, inputs, outputs)
+  expect @finish(take run, name => look_in(inputs, name)) == :recorded
+}
+
+// Decides for a caller that has a copy of every output.
+fn Record.ask(edit self, task: Str, world: Str) -> Decision {
+  @decide(task, "r", name => look_in(world, name), (_, _) => true)
+}
+
+test "a task is run, then skipped, then restored when its input goes back" {
+  var record = Record.new()
+  expect record.ask("t", "a=1") == :run([:no_trace])
+  record.ran("t", "a=1", "out=X")
+  expect record.ask("t", "a=1 out=X") == :skip
+  expect record.ask("other", "a=1 out=X") == :run([:no_trace])
+  expect record.ask("t", "a=2 out=X") == :run([:input_changed(change("a", "1", "2"))])
+  record.ran("t", "a=2", "out=Y")
+  expect record.ask("t", "a=1 out=Y") == :restore([change("out", "X", "Y")])
+  expect record.ask("t", "a=1 out=X") == :skip
+}
+
+test "a run whose input changed midway isn't recorded, and the rerun says so" {
+  var record = Record.new()
+  run = record.run_of("t", "a=1", "out=X")
+  changes: List<Change> = [change("a", "1", "2")]
+  expect record.finish(take run, name => look_in("a=2 out=X", name)) == :discarded(changes)
+  expect record.ask("t", each("a=1 out=X", "a=2 out=X"))
+    == :run([:no_trace, :last_run(:inputs_changed(changes))])
+}
+
+test "a failed run leaves the older traces, and is forgotten once one is used" {
+  var record = Record.new()
+  record.ran("t", "a=1", "out=X")
+  record.abandon(record.run_of("t", "a=2", "out=half"))
+  changed = Reason.input_changed(change("a", "1", "2"))
+  expect record.ask("t", "a=2 out=half") == :run([changed, :last_run(:failed)])
+  expect record.ask("t", "a=1 out=half") == :restore([change("out", "X", "half")])
+  expect record.ask("t", "a=2 out=X") == :run([changed])
+}
+
+test "a run that's dropped stays unfinished" {
+  var record = Record.new()
+  _ = record.run_of("t", "a=1", "out=X")
+  expect record.ask("t", "a=1 out=X") == :run([:no_trace, :last_run(:unfinished)])
+}
+
+type Unreadable {}
+
+fn unreadable(_name: Str) -> Fingerprint? { fail Unreadable {} }
+
+test "a look that fails is passed on, and isn't taken to mean absent" {
+  var record = Record.new()
+  record.ran("t", "a", "")
+  expect record.decide("t", "r", unreadable, (_, _) => true) fails Unreadable {}
+  run = record.run_of("t", "b", "")
+  expect record.finish(take run, unreadable) fails Unreadable {}
+  expect record.traces("t") == [trace_of("r", "a", "")]
+}
+
+test "the trace that was used least recently is dropped" {
+  var record = Record.new(max_traces: 2)
+  record.ran("t", "a=1", "")
+  record.ran("t", "a=2", "")
+  expect record.ask("t", "a=1") == :skip
+  record.ran("t", "a=3", "")
+  expect record.traces("t") == [trace_of("r", "a=3", ""), trace_of("r", "a=1", "")]
+}
+
+test "a forced rerun replaces the trace that it repeats, in whatever order it reads" {
+  var record = Record.new()
+  record.ran("t", "a=1 b=1", "out=bad")
+  record.ran("t", "b=1 a=1", "out=good")
+  expect record.ask("t", "a=1 b=1 out=bad") == :restore([change("out", "good", "bad")])
+}
+
+test "a preview changes nothing" {
+  var record = Record.new()
+  record.ran("t", "a=1", "")
+  record.ran("t", "a=2", "")
+  expect record.preview("t", "r", name => look_in("a=1", name), (_, _) => true) == :skip
+  expect record.traces("t")[0] == trace_of("r", "a=2", "")
+}
+
+test "the reasons for the latest run outlast later skips" {
+  var record = Record.new()
+  expect record.why_last_ran("t") is none
+  run = record.start("t", "r", [:recipe_changed])
+  expect record.finish(take run, _ => none) == :recorded
+  expect record.ask("t", "") == :skip
+  expect record.why_last_ran("t") is some(reasons) and explain(reasons) == "its recipe changed"
+}
+
+test "runs that overlap are each judged by their own reads" {
+  var record = Record.new()
+  early = record.run_of("t", "a=1", "out=X")
+  late = record.run_of("t", "a=2", "out=Y")
+  other = record.run_of("u", "b=1", "")
+  expect record.finish(take late, name => look_in("a=2 b=1", name)) == :recorded
+  expect record.finish(take early, name => look_in("a=2 b=1", name)) is :discarded(_)
+  expect record.finish(take other, name => look_in("a=2 b=1", name)) == :recorded
+  expect record.ask("t", "a=2 out=X") == :restore([change("out", "Y", "X")])
+  expect record.ask("u", "b=1") == :skip
+}

@@ -1,0 +1,53 @@
+// Collects what a task reads and writes while it runs, and notices if its inputs change.
+import ./reason { Reasons }
+import ./trace { Change, Contents, Fingerprint, Survey }
+
+// A run can't be copied, because a copy would miss the later reads, and finishing it would record a
+// trace that ignores those inputs.
+pub unique type Run {
+  pub readonly task: Text,
+  pub readonly recipe: Fingerprint,
+  pub readonly reasons: Reasons,
+  pub readonly inputs: Contents,
+  pub readonly outputs: Contents,
+  // The first report for each name that contradicted an earlier one.
+  pub readonly conflicts: Map<Text, Change>,
+}
+
+// This isn't Run.new, so that the package's users can only get a run from a record.
+pub fn new_run(task: Str, recipe: Str, take reasons: Reasons) -> Run {
+  Run { task, recipe, reasons, inputs: Map(), outputs: Map(), conflicts: Map() }
+}
+
+// Reports the fingerprint of what the task read, or none if it looked and found nothing. What the
+// run itself wrote earlier isn't an input, but it has to read back as it was written.
+pub fn Run.read(edit self, name: Str, found: Str?) {
+  earlier = if @outputs.has(name) { @outputs.get(name) } else { @inputs.get(name) }
+  if earlier is some(known) {
+    if known != found { @note_conflict(Change { name, recorded: known, found }) }
+  } else {
+    @inputs[name] = found
+  }
+}
+
+// Reports the fingerprint of what the task wrote, or none if it removed it. The last report for a
+// name counts. Changing something that the run has already read is a change of its inputs.
+pub fn Run.wrote(edit self, name: Str, written: Str?) {
+  if @inputs.get(name) is some(known) and known != written {
+    @note_conflict(Change { name, recorded: known, found: written })
+  }
+
+  @outputs[name] = written
+}
+
+fn Run.note_conflict(edit self, take change: Change) {
+  if not @conflicts.has(change.name) { @conflicts[change.name] = change }
+}
+
+// Lists what changed under a run: what its own reports showed, and then each other input that's no
+// longer as it was read.
+pub fn changed_midway<E>(run: Run, look: fn(Str) -> Fingerprint? fails E) -> List<Change> fails E {
+  var survey = Survey.new()
+  since_read = survey.changes(run.inputs, look)
+  run.conflicts.values() + since_read.filter(change => not run.conflicts.has(change.name))
+}
