@@ -12,9 +12,11 @@ import ./history { History }
 import ./reason
 import ./run as runs
 import ./trace as traces
+import ./written { Written, note_outputs, sweep }
 
 pub type Change = traces.Change
 pub type Fingerprint = traces.Fingerprint
+pub type Leftovers = written.Leftovers
 pub type Reason = reason.Reason
 pub type Reasons = reason.Reasons
 pub type Run = runs.Run
@@ -29,10 +31,16 @@ pub type Decision = skip | restore(List<Change>) | run(Reasons)
 // A run is discarded if its inputs changed midway.
 pub type Outcome = recorded | discarded(List<Change>)
 
-pub type Record { pub readonly max_traces: TraceLimit, histories: Map<Text, History> }
+pub type Record {
+  pub readonly max_traces: TraceLimit,
+  histories: Map<Text, History>,
+  written: Written,
+}
 
 // Each task keeps up to `max_traces` traces, and drops the one that it used least recently.
-pub fn Record.new(max_traces: TraceLimit = 8) -> Record { Record { max_traces, histories: Map() } }
+pub fn Record.new(max_traces: TraceLimit = 8) -> Record {
+  Record { max_traces, histories: Map(), written: Map() }
+}
 
 // Returns a task's traces, with the one that it used most recently first.
 pub fn Record.traces(self, task: Str) -> [Trace] {
@@ -57,7 +65,12 @@ pub fn Record.decide<E>(
   has_copy: fn(Str, Str) -> Bool fails E,
 ) -> Decision fails E {
   chosen = choose(@traces(task), recipe, look, has_copy)
-  if chosen is :skip(at) | :restore(at, _) { @histories[task].reuse(at) }
+  if chosen is :skip(at) | :restore(at, _) {
+    edit known = @histories[task]
+    note_outputs(edit @written, known.traces[at].inputs, known.traces[at].outputs)
+    known.reuse(at)
+  }
+
   @decision(task, chosen)
 }
 
@@ -95,10 +108,10 @@ pub fn Record.start(edit self, task: Str, recipe: Str, reasons: Reasons = [:forc
 // changed. If `look` fails, the run stays unfinished.
 pub fn Record.finish<E>(edit self, take run: Run, look: fn(Str) -> Fingerprint? fails E) -> Outcome
     fails E {
-  @note(run, :unfinished)
+  @end(run, :unfinished)
   changes = runs.changed_midway(run, look)
   if not changes.is_empty() {
-    @note(run, :inputs_changed(changes))
+    @histories[run.task].setback = :inputs_changed(changes)
     return :discarded(changes)
   }
 
@@ -108,7 +121,14 @@ pub fn Record.finish<E>(edit self, take run: Run, look: fn(Str) -> Fingerprint? 
 }
 
 // Ends a run that failed. The task's earlier traces are still good.
-pub fn Record.abandon(edit self, take run: Run) { @note(run, :failed) }
+pub fn Record.abandon(edit self, take run: Run) { @end(run, :failed) }
+
+// Notes what a run wrote, which is out there whether or not the run is recorded.
+fn Record.end(edit self, run: Run, take setback: Setback) {
+  @note(run, setback)
+  @histories[run.task].add_products(run.outputs)
+  note_outputs(edit @written, run.inputs, run.outputs)
+}
 
 // Notes a run that has left no trace, or none so far.
 fn Record.note(edit self, run: Run, take setback: Setback) {
@@ -116,3 +136,21 @@ fn Record.note(edit self, run: Run, take setback: Setback) {
   known.last_reasons = run.reasons
   known.setback = setback
 }
+
+// Lists the outputs that are still there, though none of `tasks` produces them. Pass every task
+// that exists, and not just those that were built this time. Call it after the runs have ended.
+pub fn Record.leftovers<E>(
+  edit self,
+  tasks: [Text],
+  look: fn(Str) -> Fingerprint? fails E,
+) -> Leftovers fails E {
+  var produced = Set<Text>()
+  for task in tasks {
+    if @histories.get(task) is some(known) { produced.add_all(known.produces) }
+  }
+
+  sweep(edit @written, produced, look)
+}
+
+// Stops listing a leftover that's meant to stay, until a task produces it again.
+pub fn Record.disown(edit self, name: Str) { @written.swap_remove(name) }

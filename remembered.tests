@@ -112,3 +112,80 @@ test "runs that overlap are each judged by their own reads" {
   expect record.ask("t", "a=2 out=X") == :restore([change("out", "Y", "X")])
   expect record.ask("u", "b=1") == :skip
 }
+
+// Edited leftovers come last, and are marked with a *.
+fn Record.left(edit self, tasks: [Text], world: Str) -> Text {
+  found = @leftovers(tasks, name => look_in(world, name))
+  (found.untouched + found.edited.map(name => "{name}*")).join(" ")
+}
+
+test "an output is left over when its task stops writing it, even if its trace is gone" {
+  var record = Record.new(max_traces: 1)
+  record.ran("t", "a=1", "z=Z x=X y=Y")
+  record.ran("t", "a=2", "y=Y")
+  expect record.left(["t"], "a=2 x=X y=Y z=Z stranger=1") == "x z"
+}
+
+test "a task that's gone leaves its outputs, unless another has taken them over" {
+  var record = Record.new()
+  record.ran("old", "", "x=X y=Y")
+  record.ran("new", "", "y=Y")
+  expect record.left(["old", "new"], "x=X y=Y") == ""
+  expect record.left(["new", "never ran"], "x=X y=Y") == "x"
+}
+
+test "going back to an older trace changes which output is left over" {
+  var record = Record.new()
+  record.ran("t", "a=1", "x=X")
+  record.ran("t", "a=2", "y=Y")
+  expect record.ask("t", "a=1 x=X y=Y") == :skip
+  expect record.left(["t"], "x=X y=Y") == "y"
+}
+
+test "a removed leftover is forgotten, until it's restored" {
+  var record = Record.new()
+  record.ran("t", "", "x=X")
+  expect record.left([], "") == ""
+  expect record.left([], "x=X") == ""
+  expect record.ask("t", "") == :restore([change("x", "X", none)])
+  expect record.left([], "x=X") == "x"
+}
+
+test "an edited leftover is listed apart, and can be disowned" {
+  var record = Record.new()
+  record.ran("t", "", "x=X y=Y")
+  expect record.left([], "x=mine y=Y") == "y x*"
+  record.disown("x")
+  expect record.left([], "x=mine y=Y") == "y"
+}
+
+test "what an unrecorded run wrote is left over only once the task has done without it" {
+  var record = Record.new()
+  record.ran("t", "a=1", "x=X")
+  run = record.run_of("t", "a=2", "half=H")
+  if each(true, false) {
+    record.abandon(take run)
+  } else {
+    expect record.finish(take run, _ => "3") is :discarded(_)
+  }
+
+  expect record.left(["t"], "x=X half=H") == ""
+  record.ran("t", "a=3", "x=X")
+  expect record.left(["t"], "x=X half=H") == "half"
+}
+
+test "a source that a task only rewrote is never left over" {
+  var record = Record.new()
+  run = record.run_of("format", "source=messy", "source=tidy")
+  expect record.finish(take run, _ => "tidy") is :discarded(_)
+  record.ran("format", "source=tidy", "source=tidy")
+  expect record.ask("format", "source=tidy") == :skip
+  expect record.left([], "source=tidy") == ""
+}
+
+test "an output that a task rewrote is left over unless a person had edited it" {
+  var record = Record.new()
+  record.ran("generate", "", "x=X y=Y")
+  record.abandon(record.run_of("format", "x=X y=mine", "x=tidy y=tidy"))
+  expect record.left([], "x=tidy y=tidy") == "x y*"
+}

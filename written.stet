@@ -1,0 +1,44 @@
+// Remembers everything that tasks have written, so that an output can be found even after the trace
+// or the task that made it is gone.
+import ./trace { Contents, Fingerprint }
+
+// The fingerprint that each output was last given.
+pub type Written = Map<Text, Fingerprint>
+
+// Outputs that are still there, though no task produces them. Both lists are sorted.
+pub data Leftovers {
+  untouched: List<Text>,  // These are just as a task left them.
+  edited: List<Text>,     // These were changed since, so they may hold someone's work.
+}
+
+// Notes a run's outputs. What it only rewrote, as a formatter does a source file, still belongs to
+// whoever made it, and mustn't be offered for removal when the formatter goes.
+pub fn note_outputs(edit written: Written, inputs: Contents, outputs: Contents) {
+  for name, output in outputs {
+    fingerprint = output else continue
+    if inputs.get(name) is some(some(before)) and written.get(name) != before { continue }
+    written[name] = fingerprint
+  }
+}
+
+// Sorts out what was written but is no longer produced. It forgets what has since been removed, so
+// that a later file of the same name isn't taken for a leftover.
+pub fn sweep<E>(
+  edit written: Written,
+  produced: Set<Text>,
+  look: fn(Str) -> Fingerprint? fails E,
+) -> Leftovers fails E {
+  var untouched = List<Text>(), edited = List<Text>(), gone = Set<Text>()
+  for name, fingerprint in written {
+    if produced.has(name) { continue }
+    match look(name) {
+      none => gone.add(name)
+      some(found) => if found == fingerprint { untouched.push(name) } else { edited.push(name) }
+    }
+  }
+
+  written.retain((name, _) => not gone.has(name))
+  untouched.sort()
+  edited.sort()
+  Leftovers { untouched, edited }
+}
