@@ -154,3 +154,15 @@ pub fn Record.leftovers<E>(
 
 // Stops listing a leftover that's meant to stay, until a task produces it again.
 pub fn Record.disown(edit self, name: Str) { @written.swap_remove(name) }
+
+// Lists every task that the record knows of.
+pub fn Record.tasks(self) -> List<Text> { @histories.keys().sorted() }
+
+// Drops a task's traces and reasons. Its outputs count as leftovers until it has run again.
+pub fn Record.forget(edit self, task: Str) { @histories.swap_remove(task) }
+
+// Changes how many traces each task keeps, and drops any that are over the new limit.
+pub fn Record.set_max_traces(edit self, max_traces: TraceLimit) {
+  for _, edit known in @histories { known.traces.truncate(max_traces) }
+  @max_traces = max_traces
+}

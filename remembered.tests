@@ -189,3 +189,22 @@ test "an output that a task rewrote is left over unless a person had edited it" 
   record.abandon(record.run_of("format", "x=X y=mine", "x=tidy y=tidy"))
   expect record.left([], "x=tidy y=tidy") == "x y*"
 }
+
+test "a forgotten task runs again, and its outputs can still be found" {
+  var record = Record.new()
+  for task in ["c", "b", "a"] { record.ran(task, "", "{task}.out=X") }
+  record.forget("b")
+  expect record.tasks() == ["a", "c"]
+  expect record.ask("b", "b.out=X") == :run([:no_trace])
+  expect record.left(["a", "c"], "a.out=X b.out=X c.out=X") == "b.out"
+}
+
+test "the limit on traces can be lowered and raised" {
+  var record = Record.new()
+  for n in 0..3 { record.ran("t", "a={n}", "") }
+  record.set_max_traces(1)
+  expect record.traces("t") == [trace_of("r", "a=2", "")]
+  record.set_max_traces(20)
+  for n in 0..30 { record.ran("t", "a={n}", "") }
+  expect record.traces("t").size == 20
+}
