@@ -1,4 +1,5 @@
 // Why a task has to run.
+import bytes { Bytes }
 import ./trace { Change }
 
 // How a run ended, if it didn't leave a trace.
@@ -14,6 +15,8 @@ pub type Reason =
   | forced
 
 pub type Reasons = List<Reason> where not it.is_empty()
+
+pub Reason is Bytes
 
 pub Reason is Shown {
   fn text(self) -> Text {

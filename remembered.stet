@@ -7,6 +7,8 @@
 
 pub module
 
+import bytes { Bytes }
+import ./checksum
 import ./choice { Choice, choose }
 import ./history { History }
 import ./reason
@@ -37,9 +39,31 @@ pub type Record {
   written: Written,
 }
 
+Record is Bytes { is_saved = true }
+
+// An incompatible record is whole, but this version of the package can't read it.
+pub type LoadError = damaged | incompatible
+
+pub LoadError is Shown {
+  fn text(self) -> Text {
+    match self {
+      :damaged => "the record of task results is damaged"
+      :incompatible => "the record of task results is from an incompatible version"
+    }
+  }
+}
+
 // Each task keeps up to `max_traces` traces, and drops the one that it used least recently.
 pub fn Record.new(max_traces: TraceLimit = 8) -> Record {
   Record { max_traces, histories: Map(), written: Map() }
+}
+
+// Exports the whole record, for the caller to keep until its next start.
+pub fn Record.to_bytes(self) -> List<u8> { checksum.wrap(bytes.encode(self)) }
+
+pub fn Record.from_bytes(saved: [u8]) -> Record fails LoadError {
+  body = checksum.unwrap(saved) else fail :damaged
+  bytes.try_decode<Record>(body) else fail :incompatible
 }
 
 // Returns a task's traces, with the one that it used most recently first.

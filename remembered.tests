@@ -208,3 +208,43 @@ test "the limit on traces can be lowered and raised" {
   for n in 0..30 { record.ran("t", "a={n}", "") }
   expect record.traces("t").size == 20
 }
+
+// It has something of each kind that a record saves.
+fn busy_record() -> Record {
+  var record = Record.new(max_traces: 3)
+  record.ran("t", "a=1 absent", "x=X removed")
+  record.ran("t", "a=2 é=", "y=Y")
+  spoiled = record.run_of("spoiled", "a=1", "half=H")
+  expect record.finish(take spoiled, _ => "2") is :discarded(_)
+  record.abandon(record.run_of("failed", "", ""))
+  _ = record.start("unfinished", "r", [:recipe_changed, :input_changed(change("a", none, "1"))])
+  record
+}
+
+test "a restart keeps the traces, the leftovers and the reasons" {
+  var record = Record.from_bytes(busy_record().to_bytes())
+  expect record == busy_record()
+  expect record.ask("t", "a=2 é= y=Y") == :skip
+  expect record.ask("t", "a=1 absent=1 é=") == :run([:input_changed(change("a", "2", "1"))])
+  expect record.left(["t"], "x=X y=Y half=H") == "half x"
+  expect record.ask("unfinished", "") == :run([:no_trace, :last_run(:unfinished)])
+  expect record.ask("spoiled", "a=2")
+    == :run([:no_trace, :last_run(:inputs_changed([change("a", "1", "2")]))])
+  expect record.why_last_ran("unfinished") is some(reasons)
+    and explain(reasons) == "its recipe changed; input a appeared"
+}
+
+test "a record that's cut short, added to or has any bit wrong is refused" {
+  saved = busy_record().to_bytes()
+  expect Record.from_bytes(saved + [0]) fails :damaged
+  for at in 0..saved.size {
+    expect Record.from_bytes(saved[..at]) fails :damaged
+    for bit in 0..8 {
+      var damaged = copy saved
+      damaged[at] ^= u8(1 << bit)
+      expect Record.from_bytes(damaged) fails :damaged
+    }
+  }
+}
+
+expect Record.from_bytes(checksum.wrap("something else")) fails :incompatible

@@ -1,4 +1,5 @@
 // What one run of a task read and wrote, and how that compares with what's there now.
+import bytes { Bytes }
 
 // A short value that identifies content, such as a hash. Fingerprints are only compared for
 // equality.
@@ -13,6 +14,8 @@ pub data Trace { recipe: Fingerprint, inputs: Contents, outputs: Contents }
 
 // Something that isn't as it was recorded. In either field, none means absent.
 pub data Change { name: Text, recorded: Fingerprint?, found: Fingerprint? }
+
+pub Change is Bytes
 
 pub Change is Shown {
   fn text(self) -> Text {
