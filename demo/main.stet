@@ -1,0 +1,114 @@
+// A small generator that uses the package. For each NAME.txt in a folder, it writes NAME.loud in
+// capitals, below the text of the file named header, if there is one. It keeps its record, and a
+// copy of each output, in the folder's .remembered.
+import codec
+import io
+import remembered { Change, Fingerprint, Record, Run, explain }
+import sha256
+
+// Change this whenever `shout` changes what it writes.
+const recipe = "shout 1"
+
+fn fingerprint_of(content: [u8]) -> Fingerprint { codec.hex(sha256.sha256(content)) }
+
+// Only a missing file is absent. Any other trouble is a failure.
+fn read_if_there(folder: Path, name: Str) -> List<u8>? {
+  io.read("{folder}/{name}") catch io.Error { reason: :missing, .. } { return none }
+}
+
+fn look(folder: Path, name: Str) -> Fingerprint? { fingerprint_of(try read_if_there(folder, name)) }
+
+fn copy_path(folder: Path, fingerprint: Str) -> Path { "{folder}/.remembered/{fingerprint}" }
+
+// This fingerprints the very bytes that the task gets, so the two can't disagree.
+fn read_input(edit run: Run, folder: Path, name: Str) -> List<u8> {
+  content = read_if_there(folder, name)
+  run.read(name, content.map(found => fingerprint_of(found)))
+  content else []
+}
+
+fn shout(edit run: Run, folder: Path, source: Str) {
+  header = read_input(edit run, folder, "header")
+  content = header + read_input(edit run, folder, source).upper_ascii()
+  output = "{source.trim_suffix(".txt")}.loud"
+  fingerprint = fingerprint_of(content)
+  io.save("{folder}/{output}", content)
+  run.wrote(output, fingerprint)
+  io.save(copy_path(folder, fingerprint), content)
+}
+
+fn put_back(folder: Path, change: Change) {
+  path: Path = "{folder}/{change.name}"
+  fingerprint = change.recorded else return io.remove(path)
+  io.copy_file(copy_path(folder, fingerprint), path)
+}
+
+// A copy that has been damaged is no copy.
+fn has_copy(folder: Path, fingerprint: Str) -> Bool {
+  look("{folder}/.remembered", fingerprint) == fingerprint
+}
+
+fn build(edit record: Record, folder: Path, source: Str) {
+  match record.decide(source, recipe, name => look(folder, name), (_, it) => has_copy(folder, it)) {
+    :skip => Console.print("{source}: skipped")
+    :restore(changes) => {
+      for change in changes { put_back(folder, change) }
+      Console.print("{source}: restored")
+    }
+    :run(reasons) => {
+      Console.print("{source}: running, because {explain(reasons)}")
+      var run = record.start(source, recipe, reasons)
+      shout(edit run, folder, source) catch e {
+        record.abandon(take run)
+        fail e
+      }
+
+      if record.finish(take run, name => look(folder, name)) is :discarded(_) {
+        Console.print("{source}: its inputs changed as it ran, so build again")
+      }
+    }
+  }
+}
+
+fn build_all(edit record: Record, folder: Path) {
+  sources = io.list_names(folder).filter(name => name.ends_with(".txt"))
+  for source in sources { build(edit record, folder, source) }
+
+  leftovers = record.leftovers(sources, name => look(folder, name))
+  for name in leftovers.edited {
+    Console.print("{name}: left over, but kept since it was edited")
+  }
+
+  for name in leftovers.untouched {
+    io.remove("{folder}/{name}")
+    Console.print("{name}: left over, and removed")
+  }
+}
+
+fn load(state: Path) -> Record {
+  saved = read_if_there(state, "record") else return Record.new()
+  Record.from_bytes(saved) catch e {
+    Console.print("starting over, because {e}")
+    Record.new()
+  }
+}
+
+fn update(folder: Path) {
+  state: Path = "{folder}/.remembered"
+  io.make_folders(state)
+  var record = load(state)
+
+  // The record is saved after a failure too, so that the next build can explain it.
+  build_all(edit record, folder) catch e {
+    io.save("{state}/record", record.to_bytes())
+    fail e
+  }
+
+  io.save("{state}/record", record.to_bytes())
+}
+
+fn main() -> u8 {
+  [folder] = Env.args() else return io.report(2, "usage: demo FOLDER")
+  update("{folder}")
+  0
+}

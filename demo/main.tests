@@ -1,0 +1,61 @@
+import system { FakeDisk, FakeStdout }
+
+with Fs, Disk, FileInfo, FileControl = FakeDisk.new()
+
+// Each call is a fresh start, which knows only what's on the disk.
+fn printed() -> Text {
+  var stdout = FakeStdout.new()
+  with Console = edit stdout { update("site") }
+  stdout.out.utf8_lossy()
+}
+
+fn built_once() {
+  io.make_folders("site")
+  io.save("site/a.txt", "hello")
+  expect printed() == "a.txt: running, because no run of it is recorded\n"
+  expect io.read_text("site/a.loud") == "HELLO"
+}
+
+test "it skips, reruns when the header appears, and restores when that goes" {
+  built_once()
+  expect printed() == "a.txt: skipped\n"
+  io.save("site/header", "Note: ")
+  expect printed() == "a.txt: running, because input header appeared\n"
+  expect io.read_text("site/a.loud") == "Note: HELLO"
+  io.remove("site/header")
+  expect printed() == "a.txt: restored\n"
+  expect io.read_text("site/a.loud") == "HELLO"
+}
+
+test "it removes a leftover, unless that was edited" {
+  built_once()
+  io.rename("site/a.txt", "site/b.txt")
+  expect printed().ends_with("a.loud: left over, and removed\n")
+  expect not io.exists("site/a.loud")
+  io.remove("site/b.txt")
+  io.save("site/b.loud", "mine")
+  expect printed() == "b.loud: left over, but kept since it was edited\n"
+  expect io.read_text("site/b.loud") == "mine"
+}
+
+test "it doesn't restore from a damaged copy" {
+  built_once()
+  io.remove("site/a.loud")
+  io.save(copy_path("site", fingerprint_of("HELLO")), "HELL")
+  expect printed().contains("there's no copy to restore")
+  expect io.read_text("site/a.loud") == "HELLO"
+}
+
+test "it explains a failure the next time" {
+  io.make_folders("site/header")
+  io.save("site/a.txt", "hello")
+  expect printed() fails io.Error { .. }
+  io.remove("site/header")
+  expect printed() == "a.txt: running, because no run of it is recorded; its last run failed\n"
+}
+
+test "it starts over if its record is damaged" {
+  built_once()
+  io.save("site/.remembered/record", "")
+  expect printed().starts_with("starting over, because the record of task results is damaged\n")
+}
