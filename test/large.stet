@@ -1,0 +1,63 @@
+// Runs a large project through the built package, and prints how long each stage takes. Work that
+// grew with the square of the tasks or of one task's inputs wouldn't end in time.
+import remembered { Fingerprint, Record }
+
+// Every name has a fingerprint of SHA-256's length, which changes from one edition to the next.
+fn look(name: Str, edition: Int) -> Fingerprint? { "{edition} {name}".pad_end(64) }
+
+fn input_of(task: Str, n: Int) -> Text { "src/{task}/{n}.txt" }
+
+fn build(edit record: Record, tasks: [Text], inputs: Int, edition: Int) -> Int {
+  var runs = 0
+  for task in tasks {
+    :run(reasons) =
+      record.decide(task, "r", name => look(name, edition), (_, _) => true) else continue
+    var run = record.start(task, "r", reasons)
+    for n in 0..inputs {
+      run.read(input_of(task, n), look(input_of(task, n), edition))
+    }
+
+    run.wrote("out/{task}", look("out/{task}", edition))
+    if record.finish(take run, name => look(name, edition)) is :recorded { runs += 1 }
+  }
+
+  runs
+}
+
+fn stage(title: Str, work: fn() -> Bool) {
+  started = Clock.monotonic()
+  if not work() { panic("a stage gave the wrong answer") }
+  Console.print("  {title}: {(Clock.monotonic() - started).ms()} ms")
+}
+
+fn try_project(task_count: Int, inputs: Int) {
+  Console.print("{task_count} tasks of {inputs} inputs")
+  tasks = List.filled_by(task_count, n => "task{n}")
+  var record = Record.new(), saved = List<u8>()
+  stage("8 full builds", () => {
+    for edition in 0..8 {
+      if build(edit record, tasks, inputs, edition) != task_count { return false }
+    }
+
+    true
+  })
+
+  stage("save", () => {
+    saved = record.to_bytes()
+    true
+  })
+
+  stage("load {saved.size} bytes", () => {
+    record = Record.from_bytes(saved) catch _ { return false }
+    true
+  })
+
+  stage("skip by the latest trace", () => build(edit record, tasks, inputs, 7) == 0)
+  stage("skip by the oldest trace", () => build(edit record, tasks, inputs, 0) == 0)
+  stage("leftovers", () => record.leftovers([], name => look(name, 0)).untouched.size == task_count)
+}
+
+fn main() {
+  try_project(10_000, 20)
+  try_project(1, 200_000)
+}
