@@ -1,9 +1,66 @@
 // Chooses the trace that saves a task from running, or works out why there's none.
 import ./reason { Reason }
-import ./trace { Change, Fingerprint, Survey, Trace }
+import ./trace { Change, Fingerprint, Survey, Trace, finds, finds_all, is_change_of }
 
 // `at` is the position of the trace that was chosen.
 pub type Choice = skip(at: Size) | restore(at: Size, changes: List<Change>) | run(List<Reason>)
+
+// Says that a trace's recipe and inputs are the present ones.
+pub spec fn is_repeated<E>(
+  trace: Trace,
+  recipe: Str,
+  look: fn(Str) -> Fingerprint? fails E,
+) -> Bool {
+  trace.recipe == recipe and finds_all(look, trace.inputs)
+}
+
+pub spec fn is_up_to_date<E>(
+  trace: Trace,
+  recipe: Str,
+  look: fn(Str) -> Fingerprint? fails E,
+) -> Bool {
+  is_repeated(trace, recipe, look) and finds_all(look, trace.outputs)
+}
+
+// Says that the changes are just what it takes to bring back a trace's outputs.
+pub spec fn restores<E>(
+  changes: [Change],
+  trace: Trace,
+  look: fn(Str) -> Fingerprint? fails E,
+) -> Bool {
+  changes.all(change => is_change_of(change, trace.outputs, look))
+    and every name, recorded in trace.outputs {
+      finds(look, name, recorded) or any change in changes { change.name == name }
+    }
+}
+
+// Says that a change is to an output of a trace that would otherwise do.
+pub spec fn is_lost<E>(
+  change: Change,
+  traces: [Trace],
+  recipe: Str,
+  look: fn(Str) -> Fingerprint? fails E,
+) -> Bool {
+  any trace in traces {
+    is_repeated(trace, recipe, look) and is_change_of(change, trace.outputs, look)
+  }
+}
+
+// Says that a reason is borne out by the traces and by what's there now.
+pub spec fn is_borne_out<E>(
+  reason: Reason,
+  traces: [Trace],
+  recipe: Str,
+  look: fn(Str) -> Fingerprint? fails E,
+) -> Bool {
+  match reason {
+    :no_trace => traces.is_empty()
+    :recipe_changed => traces.size > 0 and traces[0].recipe != recipe
+    :input_changed(change) => traces.size > 0 and is_change_of(change, traces[0].inputs, look)
+    :output_lost(change) => is_lost(change, traces, recipe, look)
+    :last_run(_) | :forced => false
+  }
+}
 
 // The traces are in order of preference, but any skip is better than a restore.
 pub fn choose<E>(
@@ -12,6 +69,21 @@ pub fn choose<E>(
   look: fn(Str) -> Fingerprint? fails E,
   has_copy: fn(Str, Str) -> Bool fails E,
 ) -> Choice fails E {
+  claim if succeeds {
+    match result {
+      :skip(at) => at < traces.size and is_up_to_date(traces[at], recipe, look)
+      :restore(at, changes) => at < traces.size
+        and is_repeated(traces[at], recipe, look)
+        and restores(changes, traces[at], look)
+      :run(reasons) => reasons.size > 0
+        and every reason in reasons { is_borne_out(reason, traces, recipe, look) }
+    }
+  }
+
+  claim if succeeds and result is not :skip(_) {
+    every trace in traces { not is_up_to_date(trace, recipe, look) }
+  }
+
   latest = traces.first() else return :run([:no_trace])
 
   var survey = Survey.new()
@@ -23,6 +95,10 @@ pub fn choose<E>(
 
   var lost = List<Change>()
   for at, trace in traces {
+    invariant finds_all(look, survey.seen)
+    invariant if at > 0 and is_repeated(latest, recipe, look) { lost.size > 0 }
+    invariant every change in lost { is_lost(change, traces, recipe, look) }
+
     if not applies(edit survey, trace, recipe, look) { continue }
     changes = survey.changes(trace.outputs, look)
     missing = without_copy(changes, has_copy)
@@ -30,11 +106,25 @@ pub fn choose<E>(
     if lost.is_empty() { lost = missing }
   }
 
+  :run(reasons_for(latest.recipe != recipe, survey.changes(latest.inputs, look), lost))
+}
+
+fn reasons_for(is_new_recipe: Bool, changed: [Change], lost: [Change]) -> List<Reason> {
+  claim result.size == changed.size + lost.size + if is_new_recipe { 1 } else { 0 }
+  claim every reason in result {
+    match reason {
+      :recipe_changed => is_new_recipe
+      :input_changed(change) => changed.has(change)
+      :output_lost(change) => lost.has(change)
+      :no_trace | :last_run(_) | :forced => false
+    }
+  }
+
   var reasons = List<Reason>()
-  if latest.recipe != recipe { reasons.push(:recipe_changed) }
-  for change in survey.changes(latest.inputs, look) { reasons.push(:input_changed(change)) }
+  if is_new_recipe { reasons.push(:recipe_changed) }
+  for change in changed { reasons.push(:input_changed(change)) }
   for change in lost { reasons.push(:output_lost(change)) }
-  :run(reasons)
+  reasons
 }
 
 // Says whether running the task now would repeat this trace.

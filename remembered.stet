@@ -9,7 +9,7 @@ pub module
 
 import bytes { Bytes }
 import ./checksum
-import ./choice { Choice, choose }
+import ./choice { Choice, choose, is_borne_out, is_repeated, is_up_to_date, restores }
 import ./history { History }
 import ./reason
 import ./run as runs
@@ -78,6 +78,31 @@ pub fn Record.why_last_ran(self, task: Str) -> Reasons? { @histories.get(task)?.
 // Puts reasons on one line, for a person to read.
 pub fn explain(reasons: [Reason]) -> Text { reason.explain(reasons) }
 
+// Says what makes each answer a right one.
+spec fn Record.justifies<E>(
+  self,
+  decision: Decision,
+  task: Str,
+  recipe: Str,
+  look: fn(Str) -> Fingerprint? fails E,
+) -> Bool {
+  past = @traces(task)
+  can_skip = any trace in past { is_up_to_date(trace, recipe, look) }
+  match decision {
+    :skip => can_skip
+    :restore(changes) => not can_skip and any trace in past {
+      is_repeated(trace, recipe, look) and restores(changes, trace, look)
+    }
+    :run(reasons) => not can_skip and reasons.size > 0 and every why in reasons {
+      if why is :last_run(setback) {
+        @histories.get(task) is some(known) and known.setback == setback
+      } else {
+        is_borne_out(why, past, recipe, look)
+      }
+    }
+  }
+}
+
 // Decides what to do about a task, and notes which trace a skip or a restore uses. `recipe` is the
 // fingerprint of how the task is done, such as its command, options and tool's version.
 // `has_copy(name, fingerprint)` says whether the caller could put that output back.
@@ -88,14 +113,18 @@ pub fn Record.decide<E>(
   look: fn(Str) -> Fingerprint? fails E,
   has_copy: fn(Str, Str) -> Bool fails E,
 ) -> Decision fails E {
+  claim if succeeds { (old self).justifies(result, task, recipe, look) }
+  claim if fails { identical(self, old self) }
+
   chosen = choose(@traces(task), recipe, look, has_copy)
+  decision = @decision(task, chosen)
   if chosen is :skip(at) | :restore(at, _) {
     edit known = @histories[task]
     note_outputs(edit @written, known.traces[at].inputs, known.traces[at].outputs)
     known.reuse(at)
   }
 
-  @decision(task, chosen)
+  decision
 }
 
 // Gives the answer that `decide` would, and changes nothing. It's for a dry run.
@@ -106,6 +135,8 @@ pub fn Record.preview<E>(
   look: fn(Str) -> Fingerprint? fails E,
   has_copy: fn(Str, Str) -> Bool fails E,
 ) -> Decision fails E {
+  claim if succeeds { @justifies(result, task, recipe, look) }
+
   @decision(task, choose(@traces(task), recipe, look, has_copy))
 }
 

@@ -31,9 +31,34 @@ pub Change is Shown {
   }
 }
 
+// Says that a name has this fingerprint now, or for none, that it's absent.
+pub spec fn finds<E>(
+  look: fn(Str) -> Fingerprint? fails E,
+  name: Str,
+  expected: Fingerprint?,
+) -> Bool {
+  look(name) returns found and found == expected
+}
+
+pub spec fn finds_all<E>(look: fn(Str) -> Fingerprint? fails E, contents: Contents) -> Bool {
+  every name, recorded in contents { finds(look, name, recorded) }
+}
+
+// Says that a change is a real difference between `contents` and what's there now.
+pub spec fn is_change_of<E>(
+  change: Change,
+  contents: Contents,
+  look: fn(Str) -> Fingerprint? fails E,
+) -> Bool {
+  contents.has(change.name)
+    and contents[change.name] == change.recorded
+    and change.found != change.recorded
+    and finds(look, change.name, change.found)
+}
+
 // Remembers the caller's answers during one decision. Traces share most of their names and a
 // fingerprint may be costly, so each name is looked at only when it's needed, and only once.
-pub type Survey { seen: Contents }
+pub type Survey { pub readonly seen: Contents }
 
 pub fn Survey.new() -> Survey { Survey { seen: Map() } }
 
@@ -42,6 +67,10 @@ fn Survey.fingerprint<E>(
   name: Str,
   look: fn(Str) -> Fingerprint? fails E,
 ) -> Fingerprint? fails E {
+  claim if finds_all(look, old @seen) {
+    finds_all(look, @seen) and if succeeds { finds(look, name, result) }
+  }
+
   if @seen.get(name) is some(known) { return known }
   found = look(name)
   @seen[name] = found
@@ -54,6 +83,10 @@ pub fn Survey.matches<E>(
   contents: Contents,
   look: fn(Str) -> Fingerprint? fails E,
 ) -> Bool fails E {
+  claim if finds_all(look, old @seen) {
+    finds_all(look, @seen) and if succeeds { result == finds_all(look, contents) }
+  }
+
   for name, recorded in contents {
     if @fingerprint(name, look) != recorded { return false }
   }
@@ -67,6 +100,21 @@ pub fn Survey.changes<E>(
   contents: Contents,
   look: fn(Str) -> Fingerprint? fails E,
 ) -> List<Change> fails E {
+  claim if finds_all(look, old @seen) { finds_all(look, @seen) }
+  claim if finds_all(look, old @seen) and succeeds {
+    result.is_empty() == finds_all(look, contents)
+  }
+
+  claim if finds_all(look, old @seen) and succeeds {
+    every change in result { is_change_of(change, contents, look) }
+  }
+
+  claim if finds_all(look, old @seen) and succeeds {
+    every name, recorded in contents {
+      finds(look, name, recorded) or any change in result { change.name == name }
+    }
+  }
+
   var changes = List<Change>()
   for name, recorded in contents {
     found = @fingerprint(name, look)
