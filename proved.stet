@@ -1,6 +1,6 @@
 // This file is only here for its proofs, and the package's users can't import it. A function that
 // takes a closure is proved for those that it's given, so these give it one for any world at all.
-import ./remembered { Decision, Record }
+import ./remembered { Decision, Outcome, Record, Run }
 import ./trace { Fingerprint }
 
 pub data World { present: Map<Text, Fingerprint>, unreadable: Set<Text>, copies: Set<(Text, Text)> }
@@ -19,4 +19,60 @@ pub fn decide_in(world: World, edit record: Record, task: Str, recipe: Str) -> D
 
 pub fn preview_in(world: World, record: Record, task: Str, recipe: Str) -> Decision {
   record.preview(task, recipe, name => world.look(name), (name, it) => world.has_copy(name, it))
+}
+
+pub fn finish_in(world: World, edit record: Record, take run: Run) -> Outcome {
+  record.finish(take run, name => world.look(name))
+}
+
+pub data Report { is_write: Bool, name: Text, fingerprint: Fingerprint? }
+
+// The harm that rule 3 guards against: a run reads an input, does anything else, and then either
+// sees it differently or ends with it changed. That run is never recorded.
+pub fn change_midway(
+  world: World,
+  edit record: Record,
+  name: Str,
+  first: Str?,
+  reports: [Report],
+) -> Outcome {
+  claim if succeeds and result is :recorded {
+    world.present.get(name) == first
+      and every report in reports { report.name != name or report.fingerprint == first }
+  }
+
+  var run = record.start("task", "recipe")
+  run.read(name, first)
+  for at, report in reports {
+    invariant run.inputs.has(name) and run.inputs[name] == first
+    invariant if run.conflicts.is_empty() {
+      (not run.outputs.has(name) or run.outputs[name] == first)
+        and every done in reports[..at] { done.name != name or done.fingerprint == first }
+    }
+
+    if report.is_write {
+      run.wrote(report.name, report.fingerprint)
+    } else {
+      run.read(report.name, report.fingerprint)
+    }
+  }
+
+  finish_in(world, edit record, take run)
+}
+
+// The harm that rule 2 guards against: every trace saw nothing where there's now something.
+pub fn decide_after_appearance(
+  world: World,
+  edit record: Record,
+  task: Str,
+  recipe: Str,
+  name: Str,
+) -> Decision {
+  claim if succeeds
+      and world.present.has(name)
+      and (old record).traces(task).all(trace => trace.inputs.get(name) is some(none)) {
+    result is :run(_)
+  }
+
+  decide_in(world, edit record, task, recipe)
 }

@@ -13,7 +13,7 @@ import ./choice { Choice, choose, is_borne_out, is_repeated, is_up_to_date, rest
 import ./history { History }
 import ./reason
 import ./run as runs
-import ./trace as traces
+import ./trace as traces { finds_all }
 import ./written { Written, note_outputs, sweep }
 
 pub type Change = traces.Change
@@ -70,6 +70,10 @@ pub fn Record.from_bytes(saved: [u8]) -> Record fails LoadError {
 pub fn Record.traces(self, task: Str) -> [Trace] {
   known = @histories.get(task) else return []
   known.traces
+}
+
+spec fn Record.has_traces_of(self, other: Record) -> Bool {
+  every task: Text { identical(@traces(task), other.traces(task)) }
 }
 
 // Returns the reasons that a task's latest run was started for, or none if it never ran.
@@ -154,6 +158,8 @@ fn Record.decision(self, task: Str, take chosen: Choice) -> Decision {
 // Starts a run, for the reasons that `decide` gave or else by force. Report its reads and writes to
 // the result, and then pass that to `finish` or `abandon`. Until then it counts as unfinished.
 pub fn Record.start(edit self, task: Str, recipe: Str, reasons: Reasons = [:forced]) -> Run {
+  claim @has_traces_of(old self)
+
   run = runs.new_run(task, recipe, reasons)
   @note(run, :unfinished)
   run
@@ -163,6 +169,19 @@ pub fn Record.start(edit self, task: Str, recipe: Str, reasons: Reasons = [:forc
 // changed. If `look` fails, the run stays unfinished.
 pub fn Record.finish<E>(edit self, take run: Run, look: fn(Str) -> Fingerprint? fails E) -> Outcome
     fails E {
+  claim if succeeds {
+    (result is :recorded) == ((old run).conflicts.is_empty() and finds_all(look, (old run).inputs))
+  }
+
+  claim if succeeds and result is :recorded {
+    @traces((old run).task).first() is some(trace)
+      and trace.recipe == (old run).recipe
+      and trace.inputs == (old run).inputs
+      and trace.outputs == (old run).outputs
+  } else {
+    @has_traces_of(old self)
+  }
+
   @end(run, :unfinished)
   changes = runs.changed_midway(run, look)
   if not changes.is_empty() {
@@ -176,7 +195,11 @@ pub fn Record.finish<E>(edit self, take run: Run, look: fn(Str) -> Fingerprint? 
 }
 
 // Ends a run that failed. The task's earlier traces are still good.
-pub fn Record.abandon(edit self, take run: Run) { @end(run, :failed) }
+pub fn Record.abandon(edit self, take run: Run) {
+  claim @has_traces_of(old self)
+
+  @end(run, :failed)
+}
 
 // Notes what a run wrote, which is out there whether or not the run is recorded.
 fn Record.end(edit self, run: Run, take setback: Setback) {

@@ -1,6 +1,6 @@
 // Collects what a task reads and writes while it runs, and notices if its inputs change.
 import ./reason { Reasons }
-import ./trace { Change, Contents, Fingerprint, Survey }
+import ./trace { Change, Contents, Fingerprint, Survey, finds_all }
 
 // A run can't be copied, because a copy would miss the later reads, and finishing it would record a
 // trace that ignores those inputs.
@@ -19,9 +19,27 @@ pub fn new_run(task: Str, recipe: Str, take reasons: Reasons) -> Run {
   Run { task, recipe, reasons, inputs: Map(), outputs: Map(), conflicts: Map() }
 }
 
+// Says that no report is taken back: an input keeps what it was first read as, and a conflict
+// stays.
+spec fn Run.extends(self, earlier: Run) -> Bool {
+  @task == earlier.task
+    and @recipe == earlier.recipe
+    and (every name, found in earlier.inputs { @inputs.has(name) and @inputs[name] == found })
+    and (earlier.conflicts.is_empty() or not @conflicts.is_empty())
+}
+
 // Reports the fingerprint of what the task read, or none if it looked and found nothing. What the
 // run itself wrote earlier isn't an input, but it has to read back as it was written.
 pub fn Run.read(edit self, name: Str, found: Str?) {
+  claim @extends(old self) and identical(@outputs, old @outputs)
+  claim if @conflicts.is_empty() {
+    if @outputs.has(name) {
+      @outputs[name] == found
+    } else {
+      @inputs.has(name) and @inputs[name] == found
+    }
+  }
+
   earlier = if @outputs.has(name) { @outputs.get(name) } else { @inputs.get(name) }
   if earlier is some(known) {
     if known != found { @note_conflict(Change { name, recorded: known, found }) }
@@ -33,6 +51,13 @@ pub fn Run.read(edit self, name: Str, found: Str?) {
 // Reports the fingerprint of what the task wrote, or none if it removed it. The last report for a
 // name counts. Changing something that the run has already read is a change of its inputs.
 pub fn Run.wrote(edit self, name: Str, written: Str?) {
+  claim @extends(old self) and @outputs.has(name) and @outputs[name] == written
+  claim every other: Text {
+    other == name or @outputs.get(other) == (old @outputs).get(other)
+  }
+
+  claim if @conflicts.is_empty() and @inputs.has(name) { @inputs[name] == written }
+
   if @inputs.get(name) is some(known) and known != written {
     @note_conflict(Change { name, recorded: known, found: written })
   }
@@ -47,6 +72,10 @@ fn Run.note_conflict(edit self, take change: Change) {
 // Lists what changed under a run: what its own reports showed, and then each other input that's no
 // longer as it was read.
 pub fn changed_midway<E>(run: Run, look: fn(Str) -> Fingerprint? fails E) -> List<Change> fails E {
+  claim if succeeds {
+    result.is_empty() == (run.conflicts.is_empty() and finds_all(look, run.inputs))
+  }
+
   var survey = Survey.new()
   since_read = survey.changes(run.inputs, look)
   run.conflicts.values() + since_read.filter(change => not run.conflicts.has(change.name))
