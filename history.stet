@@ -1,20 +1,26 @@
 // What's remembered about one task.
+import bytes { Bytes }
 import ./reason { Reason, Reasons, Setback }
 import ./trace { Contents, Trace }
 
 pub type TraceLimit = Int where it >= 1
 
-pub data History {
+pub type History {
   // The one that was used most recently comes first.
-  traces: List<Trace>,
+  pub readonly traces: List<Trace>,
   // What the task is taken to produce: the outputs of its first trace, and whatever runs have
   // written since without leaving a trace.
-  produces: Set<Text>,
+  pub readonly produces: Set<Text>,
   // Why the latest run was started.
-  last_reasons: Reasons,
+  pub last_reasons: Reasons,
   // It's none again once the task has been skipped, restored or recorded.
-  setback: Setback?,
+  pub setback: Setback?,
 }
+  claim if @traces.size > 0 {
+    every name, output in @traces[0].outputs { output is none or @produces.has(name) }
+  }
+
+pub History is Bytes
 
 pub fn History.new(take last_reasons: Reasons) -> History {
   History { traces: [], produces: Set(), last_reasons, setback: none }
@@ -24,30 +30,36 @@ pub fn History.new(take last_reasons: Reasons) -> History {
 // replaced, or a forced rerun could never get rid of a bad output.
 pub fn History.add(edit self, take trace: Trace, limit: TraceLimit) {
   @traces.retain(older => older.recipe != trace.recipe or older.inputs != trace.inputs)
-  @put_first(trace)
+  @traces.insert(0, trace)
   @traces.truncate(limit)
+  @produces = products(@traces[0].outputs)
+  @setback = none
 }
+
+pub fn History.trim(edit self, limit: TraceLimit) { @traces.truncate(limit) }
 
 // Notes that the task was skipped or restored by one of its traces.
 pub fn History.reuse(edit self, at: Size) {
   require at < @traces.size
 
   trace = @traces.remove(at)
-  @put_first(trace)
-}
-
-fn History.put_first(edit self, take trace: Trace) {
-  @produces.clear()
-  @add_products(trace.outputs)
+  @produces = products(trace.outputs)
   @traces.insert(0, trace)
   @setback = none
 }
 
+pub fn History.add_products(edit self, outputs: Contents) { @produces.add_all(products(outputs)) }
+
 // An output that a run removed isn't something that it produces.
-pub fn History.add_products(edit self, outputs: Contents) {
+fn products(outputs: Contents) -> Set<Text> {
+  claim every name: Text { result.has(name) == (outputs.get(name) is some(some(_))) }
+
+  var names = Set<Text>()
   for name, output in outputs {
-    if output is not none { @produces.add(name) }
+    if output is not none { names.add(name) }
   }
+
+  names
 }
 
 // Adds to the reasons for a rerun that the last one came to nothing, if it did.

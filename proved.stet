@@ -1,6 +1,6 @@
 // This file is only here for its proofs, and the package's users can't import it. A function that
 // takes a closure is proved for those that it's given, so these give it one for any world at all.
-import ./remembered { Decision, Outcome, Record, Run }
+import ./remembered { Decision, Leftovers, Outcome, Record, Run }
 import ./trace { Fingerprint }
 
 pub data World { present: Map<Text, Fingerprint>, unreadable: Set<Text>, copies: Set<(Text, Text)> }
@@ -23,6 +23,14 @@ pub fn preview_in(world: World, record: Record, task: Str, recipe: Str) -> Decis
 
 pub fn finish_in(world: World, edit record: Record, take run: Run) -> Outcome {
   record.finish(take run, name => world.look(name))
+}
+
+pub fn leftovers_in(world: World, edit record: Record, tasks: [Text]) -> Leftovers {
+  record.leftovers(tasks, name => world.look(name))
+}
+
+pub proof fn restart_changes_nothing(record: Record) {
+  claim Record.from_bytes(record.to_bytes()) == record
 }
 
 pub data Report { is_write: Bool, name: Text, fingerprint: Fingerprint? }

@@ -13,7 +13,7 @@ import ./choice { Choice, choose, is_borne_out, is_repeated, is_up_to_date, rest
 import ./history { History }
 import ./reason
 import ./run as runs
-import ./trace as traces { finds_all }
+import ./trace as traces { finds, finds_all }
 import ./written { Written, note_outputs, sweep }
 
 pub type Change = traces.Change
@@ -39,6 +39,7 @@ pub type Record {
   written: Written,
 }
 
+pub Record is Equal
 Record is Bytes { is_saved = true }
 
 // An incompatible record is whole, but this version of the package can't read it.
@@ -119,6 +120,17 @@ pub fn Record.decide<E>(
 ) -> Decision fails E {
   claim if succeeds { (old self).justifies(result, task, recipe, look) }
   claim if fails { identical(self, old self) }
+
+  // The trace that was used comes first afterward, which is what `leftovers` goes by.
+  claim if succeeds and result is not :run(_) {
+    @traces(task).first() is some(used)
+      and is_repeated(used, recipe, look)
+      and if result is :restore(changes) {
+        restores(changes, used, look)
+      } else {
+        finds_all(look, used.outputs)
+      }
+  }
 
   chosen = choose(@traces(task), recipe, look, has_copy)
   decision = @decision(task, chosen)
@@ -222,12 +234,32 @@ pub fn Record.leftovers<E>(
   tasks: [Text],
   look: fn(Str) -> Fingerprint? fails E,
 ) -> Leftovers fails E {
+  claim if succeeds {
+    every name in result.untouched + result.edited {
+      (old @written).has(name) and every task in tasks {
+        not (@traces(task).first() is some(trace) and trace.outputs.get(name) is some(some(_)))
+      }
+    }
+  }
+
+  claim if succeeds {
+    every name in result.untouched { finds(look, name, (old @written)[name]) }
+  }
+
+  sweep(edit @written, @produced_by(tasks), look)
+}
+
+fn Record.produced_by(self, tasks: [Text]) -> Set<Text> {
+  claim every task in tasks {
+    if @histories.get(task) is some(known) { result.has_all(known.produces) }
+  }
+
   var produced = Set<Text>()
   for task in tasks {
     if @histories.get(task) is some(known) { produced.add_all(known.produces) }
   }
 
-  sweep(edit @written, produced, look)
+  produced
 }
 
 // Stops listing a leftover that's meant to stay, until a task produces it again.
@@ -241,6 +273,6 @@ pub fn Record.forget(edit self, task: Str) { @histories.swap_remove(task) }
 
 // Changes how many traces each task keeps, and drops any that are over the new limit.
 pub fn Record.set_max_traces(edit self, max_traces: TraceLimit) {
-  for _, edit known in @histories { known.traces.truncate(max_traces) }
+  for _, edit known in @histories { known.trim(max_traces) }
   @max_traces = max_traces
 }

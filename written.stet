@@ -1,6 +1,6 @@
 // Remembers everything that tasks have written, so that an output can be found even after the trace
 // or the task that made it is gone.
-import ./trace { Contents, Fingerprint }
+import ./trace { Contents, Fingerprint, finds }
 
 // The fingerprint that each output was last given.
 pub type Written = Map<Text, Fingerprint>
@@ -28,6 +28,16 @@ pub fn sweep<E>(
   produced: Set<Text>,
   look: fn(Str) -> Fingerprint? fails E,
 ) -> Leftovers fails E {
+  claim if succeeds {
+    every name in result.untouched + result.edited {
+      (old written).has(name) and not produced.has(name)
+    }
+  }
+
+  claim if succeeds {
+    every name in result.untouched { finds(look, name, (old written)[name]) }
+  }
+
   var untouched = List<Text>(), edited = List<Text>(), gone = Set<Text>()
   for name, fingerprint in written {
     if produced.has(name) { continue }
