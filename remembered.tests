@@ -1,3 +1,4 @@
+import codec
 import ./helpers { change, contents, look_in, trace_of }
 
 fn Record.run_of(edit self, task: Str, inputs: Str, outputs: Str) -> Run {
@@ -248,3 +249,16 @@ test "a record that's cut short, added to or has any bit wrong is refused" {
 }
 
 expect Record.from_bytes(checksum.wrap("something else")) fails :incompatible
+
+// Users keep their records when they upgrade the package, so these bytes must always load.
+test "a record that the first version saved still loads" {
+  saved = """
+    72656d656d62657265640a6adf6aed83ff092b0bb1786641784158417941594468616c66414868417484fa787c79
+    638527da61c0421d614179e0a203b17b2e9edde44172644161413242c3a940624179415941726441614131466162
+    73656e74e064417841584772656d6f766564e04773706f696c656484fa787c79638527da61c0421d614468616c66
+    c1ccaaa103601fdf30da4e41324161413160466661696c656484fa787c79638527da61c0421d60c0182f604a756e
+    66696e697368656484fa787c79638527da62c044fac1570f83601fdf30da4e41314161e060c004ef6003
+    """
+  expect Record.from_bytes(codec.from_hex(saved.replace("\n", "")) else panic("it's hex"))
+    == busy_record()
+}
