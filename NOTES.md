@@ -13,3 +13,18 @@
 5. I'm never told to rerun a task without a true reason.
 6. An output that a task still produces is never called a leftover, and nor is anything that no task wrote.
 7. Restarting changes no answer, and a damaged record is refused.
+
+## Other rules that a user would notice
+- A skip by any trace is preferred to a restore. Among equals, the trace that was used most recently wins.
+- A rerun's reasons are every difference in recipe and inputs from the trace that was used most recently, then the outputs that stopped a restore, and then how the last run ended if it left no trace. That ending is no longer mentioned once the task is skipped, restored or recorded.
+- A restore overwrites an output that a person has edited, as a rerun would.
+- A new trace replaces an older one with the same recipe and inputs. A failed, discarded or unfinished run leaves the older traces usable.
+- What a run reads after writing it isn't an input. If it reads back differently, the run is discarded.
+- An output that changes between `wrote` and `finish` doesn't spoil the run. The next decision sees the difference.
+- `decide` may look at inputs that only past runs read. If `look` fails on one, so does `decide`, until the task is forgotten or that trace is dropped.
+- An empty fingerprint isn't the same as absent.
+- A task produces the outputs of the trace that it used most recently, and whatever its failed or discarded runs have written since. What a run wrote is unknown if it's neither finished nor abandoned.
+- Something that a task read and then rewrote doesn't become a leftover, unless a task had made it.
+- A leftover is listed even if another task still reads it. One that's found to be gone is forgotten.
+- Two tasks may write the same name. It's left over only when neither produces it.
+- A task that isn't passed to `leftovers` keeps its traces until it's forgotten. The outputs of a forgotten task are leftovers until it runs again.
