@@ -152,6 +152,22 @@ test "a removed leftover is forgotten, until it's restored" {
   expect record.left([], "x=X") == "x"
 }
 
+test "a file that's made after a task removed its own isn't left over" {
+  var record = Record.new()
+  record.ran("t", "a=1", "x=X y=Y")
+  match each("recorded", "failed", "restored") {
+    "recorded" => record.ran("t", "a=2", "x")
+    "failed" => record.abandon(record.run_of("t", "a=2", "x"))
+    else => {
+      record.ran("clean", "", "x")
+      record.ran("t", "a=1", "x=X y=Y")
+      expect record.ask("clean", "x=X") == :restore([change("x", none, "X")])
+    }
+  }
+
+  expect record.left([], each("x=mine y=Y", "x=X y=Y")) == "y"
+}
+
 test "an edited leftover is listed apart, and can be disowned" {
   var record = Record.new()
   record.ran("t", "", "x=X y=Y")

@@ -12,10 +12,15 @@ pub data Leftovers {
 }
 
 // Notes a run's outputs. What it only rewrote, as a formatter does a source file, still belongs to
-// whoever made it, and mustn't be offered for removal when the formatter goes.
+// whoever made it, and mustn't be offered for removal when the formatter goes. What it removed is
+// forgotten, since a later file of that name is someone else's.
 pub fn note_outputs(edit written: Written, inputs: Contents, outputs: Contents) {
   for name, output in outputs {
-    fingerprint = output else continue
+    fingerprint = output else {
+      written.swap_remove(name)
+      continue
+    }
+
     if inputs.get(name) is some(some(before)) and written.get(name) != before { continue }
     written[name] = fingerprint
   }
