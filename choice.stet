@@ -34,16 +34,52 @@ pub spec fn restores<E>(
     }
 }
 
-// Says that a change is to an output of a trace that would otherwise do.
+// Says that the caller could make a name as it was recorded. Removing it needs no copy.
+pub spec fn can_put_back<E>(
+  has_copy: fn(Str, Str) -> Bool fails E,
+  name: Str,
+  recorded: Fingerprint?,
+) -> Bool {
+  if recorded is some(wanted) { has_copy(name, wanted) returns true }
+}
+
+// Says that a trace would do once its outputs were put back, and that the caller could do that.
+pub spec fn is_restorable<E>(
+  trace: Trace,
+  recipe: Str,
+  look: fn(Str) -> Fingerprint? fails E,
+  has_copy: fn(Str, Str) -> Bool fails E,
+) -> Bool {
+  is_repeated(trace, recipe, look) and every name, recorded in trace.outputs {
+    finds(look, name, recorded) or can_put_back(has_copy, name, recorded)
+  }
+}
+
+// Says that a change is to an output of the first trace that would otherwise do, and that the
+// caller has no copy of it.
 pub spec fn is_lost<E>(
   change: Change,
   traces: [Trace],
   recipe: Str,
   look: fn(Str) -> Fingerprint? fails E,
+  has_copy: fn(Str, Str) -> Bool fails E,
 ) -> Bool {
-  any trace in traces {
-    is_repeated(trace, recipe, look) and is_change_of(change, trace.outputs, look)
-  }
+  change.recorded is some(wanted)
+    and has_copy(change.name, wanted) returns false
+    and any at in 0..traces.size {
+      is_first_repeated(traces, at, recipe, look) and is_change_of(change, traces[at].outputs, look)
+    }
+}
+
+spec fn is_first_repeated<E>(
+  traces: [Trace],
+  at: Int,
+  recipe: Str,
+  look: fn(Str) -> Fingerprint? fails E,
+) -> Bool {
+  0 <= at < traces.size
+    and is_repeated(traces[at], recipe, look)
+    and every newer in 0..at { not is_repeated(traces[newer], recipe, look) }
 }
 
 // Says that a reason is borne out by the traces and by what's there now.
@@ -52,12 +88,13 @@ pub spec fn is_borne_out<E>(
   traces: [Trace],
   recipe: Str,
   look: fn(Str) -> Fingerprint? fails E,
+  has_copy: fn(Str, Str) -> Bool fails E,
 ) -> Bool {
   match reason {
     :no_trace => traces.is_empty()
     :recipe_changed => traces.size > 0 and traces[0].recipe != recipe
     :input_changed(change) => traces.size > 0 and is_change_of(change, traces[0].inputs, look)
-    :output_lost(change) => is_lost(change, traces, recipe, look)
+    :output_lost(change) => is_lost(change, traces, recipe, look, has_copy)
     :last_run(_) | :forced => false
   }
 }
@@ -73,15 +110,28 @@ pub fn choose<E>(
     match result {
       :skip(at) => at < traces.size and is_up_to_date(traces[at], recipe, look)
       :restore(at, changes) => at < traces.size
-        and is_repeated(traces[at], recipe, look)
+        and is_restorable(traces[at], recipe, look, has_copy)
         and restores(changes, traces[at], look)
       :run(reasons) => reasons.size > 0
-        and every reason in reasons { is_borne_out(reason, traces, recipe, look) }
+        and every reason in reasons { is_borne_out(reason, traces, recipe, look, has_copy) }
     }
   }
 
   claim if succeeds and result is not :skip(_) {
     every trace in traces { not is_up_to_date(trace, recipe, look) }
+  }
+
+  claim if succeeds and result is :run(_) {
+    every trace in traces { not is_restorable(trace, recipe, look, has_copy) }
+  }
+
+  // Among equals, the first wins.
+  claim if succeeds and result is :skip(at) {
+    every newer in traces[..at] { not is_up_to_date(newer, recipe, look) }
+  }
+
+  claim if succeeds and result is :restore(at, _) {
+    every newer in traces[..at] { not is_restorable(newer, recipe, look, has_copy) }
   }
 
   latest = traces.first() else return :run([:no_trace])
@@ -96,8 +146,10 @@ pub fn choose<E>(
   var lost = List<Change>()
   for at, trace in traces {
     invariant finds_all(look, survey.seen)
-    invariant if at > 0 and is_repeated(latest, recipe, look) { lost.size > 0 }
-    invariant every change in lost { is_lost(change, traces, recipe, look) }
+    invariant lost.is_empty()
+      == every newer in 0..at { not is_repeated(traces[newer], recipe, look) }
+    invariant every newer in traces[..at] { not is_restorable(newer, recipe, look, has_copy) }
+    invariant every change in lost { is_lost(change, traces, recipe, look, has_copy) }
 
     if not applies(edit survey, trace, recipe, look) { continue }
     changes = survey.changes(trace.outputs, look)
@@ -140,5 +192,19 @@ fn applies<E>(
 // An output that was recorded as absent is restored by removing it, which needs no copy.
 fn without_copy<E>(changes: [Change], has_copy: fn(Str, Str) -> Bool fails E) -> List<Change>
     fails E {
+  claim if succeeds {
+    every change in result {
+      changes.has(change)
+        and change.recorded is some(wanted)
+        and has_copy(change.name, wanted) returns false
+    }
+  }
+
+  claim if succeeds {
+    every change in changes {
+      result.has(change) or can_put_back(has_copy, change.name, change.recorded)
+    }
+  }
+
   changes.filter(change => change.recorded is some(wanted) and not has_copy(change.name, wanted))
 }

@@ -15,6 +15,11 @@ pub fn contents(text: Str) -> Contents {
 // Looks a name up in a world that's written as for `contents`.
 pub fn look_in(world: Str, name: Str) -> Fingerprint? { try contents(world).get(name) }
 
+// Reads "a=1 a=2" as two copies of a.
+pub fn has_copy_in(copies: Str, name: Str, fingerprint: Str) -> Bool {
+  copies.words().has("{name}={fingerprint}")
+}
+
 pub fn change(name: Str, recorded: Str?, found: Str?) -> Change { Change { name, recorded, found } }
 
 pub fn trace_of(recipe: Str, inputs: Str, outputs: Str) -> Trace {

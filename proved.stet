@@ -3,7 +3,13 @@
 import ./remembered { Decision, Leftovers, Outcome, Record, Run }
 import ./trace { Fingerprint }
 
-pub data World { present: Map<Text, Fingerprint>, unreadable: Set<Text>, copies: Set<(Text, Text)> }
+pub data World {
+  present: Map<Text, Fingerprint>,
+  unreadable: Set<Text>,
+  copies: Set<(Text, Text)>,
+  unreadable_copies: Set<(Text, Text)>,
+}
+
 pub data Unreadable {}
 
 fn World.look(self, name: Str) -> Fingerprint? {
@@ -11,7 +17,10 @@ fn World.look(self, name: Str) -> Fingerprint? {
   @present.get(name)
 }
 
-fn World.has_copy(self, name: Str, fingerprint: Str) -> Bool { @copies.has((name, fingerprint)) }
+fn World.has_copy(self, name: Str, fingerprint: Str) -> Bool {
+  if @unreadable_copies.has((name, fingerprint)) { fail Unreadable {} }
+  @copies.has((name, fingerprint))
+}
 
 pub fn decide_in(world: World, edit record: Record, task: Str, recipe: Str) -> Decision {
   record.decide(task, recipe, name => world.look(name), (name, it) => world.has_copy(name, it))

@@ -9,7 +9,9 @@ pub module
 
 import bytes { Bytes }
 import ./checksum
-import ./choice { Choice, choose, is_borne_out, is_repeated, is_up_to_date, restores }
+import ./choice {
+  Choice, choose, is_borne_out, is_repeated, is_restorable, is_up_to_date, restores,
+}
 import ./history { History }
 import ./reason
 import ./run as runs
@@ -90,21 +92,26 @@ spec fn Record.justifies<E>(
   task: Str,
   recipe: Str,
   look: fn(Str) -> Fingerprint? fails E,
+  has_copy: fn(Str, Str) -> Bool fails E,
 ) -> Bool {
   past = @traces(task)
   can_skip = any trace in past { is_up_to_date(trace, recipe, look) }
+  can_restore = any trace in past { is_restorable(trace, recipe, look, has_copy) }
   match decision {
     :skip => can_skip
     :restore(changes) => not can_skip and any trace in past {
-      is_repeated(trace, recipe, look) and restores(changes, trace, look)
+      is_restorable(trace, recipe, look, has_copy) and restores(changes, trace, look)
     }
-    :run(reasons) => not can_skip and reasons.size > 0 and every why in reasons {
-      if why is :last_run(setback) {
-        @histories.get(task) is some(known) and known.setback == setback
-      } else {
-        is_borne_out(why, past, recipe, look)
+    :run(reasons) => not can_skip
+      and not can_restore
+      and reasons.size > 0
+      and every why in reasons {
+        if why is :last_run(setback) {
+          @histories.get(task) is some(known) and known.setback == setback
+        } else {
+          is_borne_out(why, past, recipe, look, has_copy)
+        }
       }
-    }
   }
 }
 
@@ -118,7 +125,7 @@ pub fn Record.decide<E>(
   look: fn(Str) -> Fingerprint? fails E,
   has_copy: fn(Str, Str) -> Bool fails E,
 ) -> Decision fails E {
-  claim if succeeds { (old self).justifies(result, task, recipe, look) }
+  claim if succeeds { (old self).justifies(result, task, recipe, look, has_copy) }
   claim if fails { identical(self, old self) }
 
   // The trace that was used comes first afterward, which is what `leftovers` goes by.
@@ -151,7 +158,7 @@ pub fn Record.preview<E>(
   look: fn(Str) -> Fingerprint? fails E,
   has_copy: fn(Str, Str) -> Bool fails E,
 ) -> Decision fails E {
-  claim if succeeds { @justifies(result, task, recipe, look) }
+  claim if succeeds { @justifies(result, task, recipe, look, has_copy) }
 
   @decision(task, choose(@traces(task), recipe, look, has_copy))
 }

@@ -69,6 +69,20 @@ test "a look that fails is passed on, and isn't taken to mean absent" {
   expect record.traces("t") == [trace_of("r", "a", "")]
 }
 
+test "a has_copy that fails is passed on, and changes nothing" {
+  var record = Record.new()
+  record.ran("t", "a=1", "x=X")
+  record.ran("t", "a=2", "y=Y")
+  before = record.to_bytes()
+  expect record.decide(
+    "t",
+    "r",
+    name => look_in("a=1", name),
+    (_, _) => fail Unreadable {},
+  ) fails Unreadable {}
+  expect record.to_bytes() == before
+}
+
 test "the trace that was used least recently is dropped" {
   var record = Record.new(max_traces: 2)
   record.ran("t", "a=1", "")
