@@ -99,6 +99,39 @@ pub spec fn is_borne_out<E>(
   }
 }
 
+// Says that the reasons leave out no difference from the latest trace's recipe and inputs, and no
+// output that stopped a restore.
+pub spec fn is_complete<E>(
+  reasons: [Reason],
+  traces: [Trace],
+  recipe: Str,
+  look: fn(Str) -> Fingerprint? fails E,
+  has_copy: fn(Str, Str) -> Bool fails E,
+) -> Bool {
+  latest = traces.first() else return reasons.has(:no_trace)
+  (latest.recipe == recipe or reasons.has(:recipe_changed))
+    and (every name, recorded in latest.inputs {
+      finds(look, name, recorded) or names_input(reasons, name)
+    })
+    and every at in 0..traces.size {
+      if is_first_repeated(traces, at, recipe, look) {
+        every name, recorded in traces[at].outputs {
+          finds(look, name, recorded)
+            or can_put_back(has_copy, name, recorded)
+            or names_output(reasons, name)
+        }
+      }
+    }
+}
+
+spec fn names_input(reasons: [Reason], name: Str) -> Bool {
+  any reason in reasons { reason is :input_changed(change) and change.name == name }
+}
+
+spec fn names_output(reasons: [Reason], name: Str) -> Bool {
+  any reason in reasons { reason is :output_lost(change) and change.name == name }
+}
+
 // The traces are in order of preference, but any skip is better than a restore.
 pub fn choose<E>(
   traces: [Trace],
@@ -123,6 +156,10 @@ pub fn choose<E>(
 
   claim if succeeds and result is :run(_) {
     every trace in traces { not is_restorable(trace, recipe, look, has_copy) }
+  }
+
+  claim if succeeds and result is :run(reasons) {
+    is_complete(reasons, traces, recipe, look, has_copy)
   }
 
   // Among equals, the first wins.
@@ -150,6 +187,15 @@ pub fn choose<E>(
       == every newer in 0..at { not is_repeated(traces[newer], recipe, look) }
     invariant every newer in traces[..at] { not is_restorable(newer, recipe, look, has_copy) }
     invariant every change in lost { is_lost(change, traces, recipe, look, has_copy) }
+    invariant every first in 0..at {
+      if is_first_repeated(traces, first, recipe, look) {
+        every name, recorded in traces[first].outputs {
+          finds(look, name, recorded)
+            or can_put_back(has_copy, name, recorded)
+            or any change in lost { change.name == name }
+        }
+      }
+    }
 
     if not applies(edit survey, trace, recipe, look) { continue }
     changes = survey.changes(trace.outputs, look)
@@ -171,6 +217,10 @@ fn reasons_for(is_new_recipe: Bool, changed: [Change], lost: [Change]) -> List<R
       :no_trace | :last_run(_) | :forced => false
     }
   }
+
+  claim if is_new_recipe { result.has(:recipe_changed) }
+  claim every change in changed { names_input(result, change.name) }
+  claim every change in lost { names_output(result, change.name) }
 
   var reasons = List<Reason>()
   if is_new_recipe { reasons.push(:recipe_changed) }

@@ -10,7 +10,7 @@ pub module
 import bytes { Bytes }
 import ./checksum
 import ./choice {
-  Choice, choose, is_borne_out, is_repeated, is_restorable, is_up_to_date, restores,
+  Choice, choose, is_borne_out, is_complete, is_repeated, is_restorable, is_up_to_date, restores,
 }
 import ./history { History }
 import ./reason
@@ -105,14 +105,21 @@ spec fn Record.justifies<E>(
     :run(reasons) => not can_skip
       and not can_restore
       and reasons.size > 0
+      and is_complete(reasons, past, recipe, look, has_copy)
+      and (if @setback(task) is some(setback) { reasons.has(:last_run(setback)) })
       and every why in reasons {
         if why is :last_run(setback) {
-          @histories.get(task) is some(known) and known.setback == setback
+          @setback(task) == setback
         } else {
           is_borne_out(why, past, recipe, look, has_copy)
         }
       }
   }
+}
+
+spec fn Record.setback(self, task: Str) -> Setback? {
+  known = @histories.get(task) else return none
+  known.setback
 }
 
 // Decides what to do about a task, and notes which trace a skip or a restore uses. `recipe` is the
@@ -138,6 +145,8 @@ pub fn Record.decide<E>(
         finds_all(look, used.outputs)
       }
   }
+
+  claim if succeeds and result is not :run(_) { @setback(task) is none }
 
   chosen = choose(@traces(task), recipe, look, has_copy)
   decision = @decision(task, chosen)
@@ -178,6 +187,7 @@ fn Record.decision(self, task: Str, take chosen: Choice) -> Decision {
 // the result, and then pass that to `finish` or `abandon`. Until then it counts as unfinished.
 pub fn Record.start(edit self, task: Str, recipe: Str, reasons: Reasons = [:forced]) -> Run {
   claim @has_traces_of(old self)
+  claim @setback(task) == :unfinished and @why_last_ran(task) == reasons
 
   run = runs.new_run(task, recipe, reasons)
   @note(run, :unfinished)
@@ -201,6 +211,15 @@ pub fn Record.finish<E>(edit self, take run: Run, look: fn(Str) -> Fingerprint? 
     @has_traces_of(old self)
   }
 
+  claim @why_last_ran((old run).task) == (old run).reasons
+  claim if fails {
+    @setback((old run).task) == :unfinished
+  } else if result is :discarded(changes) {
+    @setback((old run).task) == :inputs_changed(changes)
+  } else {
+    @setback((old run).task) is none
+  }
+
   @end(run, :unfinished)
   changes = runs.changed_midway(run, look)
   if not changes.is_empty() {
@@ -216,6 +235,7 @@ pub fn Record.finish<E>(edit self, take run: Run, look: fn(Str) -> Fingerprint? 
 // Ends a run that failed. The task's earlier traces are still good.
 pub fn Record.abandon(edit self, take run: Run) {
   claim @has_traces_of(old self)
+  claim @setback((old run).task) == :failed and @why_last_ran((old run).task) == (old run).reasons
 
   @end(run, :failed)
 }
