@@ -44,6 +44,14 @@ pub proof fn restart_changes_nothing(record: Record) {
 
 pub data Report { is_write: Bool, name: Text, fingerprint: Fingerprint? }
 
+fn pass_on(report: Report, edit run: Run) {
+  if report.is_write {
+    run.wrote(report.name, report.fingerprint)
+  } else {
+    run.read(report.name, report.fingerprint)
+  }
+}
+
 // The harm that rule 3 guards against: a run reads an input, does anything else, and then either
 // sees it differently or ends with it changed. That run is never recorded.
 pub fn change_midway(
@@ -67,14 +75,41 @@ pub fn change_midway(
         and every done in reports[..at] { done.name != name or done.fingerprint == first }
     }
 
-    if report.is_write {
-      run.wrote(report.name, report.fingerprint)
-    } else {
-      run.read(report.name, report.fingerprint)
-    }
+    pass_on(report, edit run)
   }
 
   finish_in(world, edit record, take run)
+}
+
+// Discarding every run would keep rule 3 too. So a run whose reports all agree with what's there is
+// always recorded, and the task is then skipped.
+pub fn run_undisturbed(
+  world: World,
+  edit record: Record,
+  task: Str,
+  recipe: Str,
+  reports: [Report],
+) -> Decision {
+  require every report in reports { report.fingerprint == world.present.get(report.name) }
+  require world.unreadable.is_empty()
+  claim if succeeds { result is :skip }
+
+  var run = record.start(task, recipe)
+  for report in reports {
+    invariant run.task == task and run.recipe == recipe and run.conflicts.is_empty()
+    invariant every name, found in run.inputs { found == world.present.get(name) }
+    invariant every name, written in run.outputs { written == world.present.get(name) }
+
+    pass_on(report, edit run)
+  }
+
+  _ = finish_in(world, edit record, take run)
+  prove record.traces(task).size > 0
+  spec trace = record.traces(task)[0]
+  prove trace.recipe == recipe
+  prove every name, found in trace.inputs { found == world.present.get(name) }
+  prove every name, written in trace.outputs { written == world.present.get(name) }
+  decide_in(world, edit record, task, recipe)
 }
 
 // The harm that rule 2 guards against: every trace saw nothing where there's now something.

@@ -15,7 +15,7 @@ import ./choice {
 import ./history { History }
 import ./reason
 import ./run as runs
-import ./trace as traces { finds, finds_all }
+import ./trace as traces { finds, finds_all, is_change_of }
 import ./written { Written, note_outputs, sweep }
 
 pub type Change = traces.Change
@@ -188,6 +188,8 @@ fn Record.decision(self, task: Str, take chosen: Choice) -> Decision {
 pub fn Record.start(edit self, task: Str, recipe: Str, reasons: Reasons = [:forced]) -> Run {
   claim @has_traces_of(old self)
   claim @setback(task) == :unfinished and @why_last_ran(task) == reasons
+  claim result.task == task and result.recipe == recipe and result.reasons == reasons
+  claim result.inputs.is_empty() and result.outputs.is_empty() and result.conflicts.is_empty()
 
   run = runs.new_run(task, recipe, reasons)
   @note(run, :unfinished)
@@ -205,10 +207,16 @@ pub fn Record.finish<E>(edit self, take run: Run, look: fn(Str) -> Fingerprint? 
   claim if succeeds and result is :recorded {
     @traces((old run).task).first() is some(trace)
       and trace.recipe == (old run).recipe
-      and trace.inputs == (old run).inputs
-      and trace.outputs == (old run).outputs
+      and identical(trace.inputs, (old run).inputs)
+      and identical(trace.outputs, (old run).outputs)
   } else {
     @has_traces_of(old self)
+  }
+
+  claim if succeeds and result is :discarded(changes) {
+    changes.size > 0 and every change in changes {
+      (old run).conflicts.values().has(change) or is_change_of(change, (old run).inputs, look)
+    }
   }
 
   claim @why_last_ran((old run).task) == (old run).reasons

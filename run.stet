@@ -1,6 +1,6 @@
 // Collects what a task reads and writes while it runs, and notices if its inputs change.
 import ./reason { Reasons }
-import ./trace { Change, Contents, Fingerprint, Survey, finds_all }
+import ./trace { Change, Contents, Fingerprint, Survey, finds_all, is_change_of }
 
 // A run can't be copied, because a copy would miss the later reads, and finishing it would record a
 // trace that ignores those inputs.
@@ -16,6 +16,9 @@ pub unique type Run {
 
 // This isn't Run.new, so that the package's users can only get a run from a record.
 pub fn new_run(task: Str, recipe: Str, take reasons: Reasons) -> Run {
+  claim result.task == task and result.recipe == recipe and result.reasons == old reasons
+  claim result.inputs.is_empty() and result.outputs.is_empty() and result.conflicts.is_empty()
+
   Run { task, recipe, reasons, inputs: Map(), outputs: Map(), conflicts: Map() }
 }
 
@@ -24,8 +27,25 @@ pub fn new_run(task: Str, recipe: Str, take reasons: Reasons) -> Run {
 spec fn Run.extends(self, earlier: Run) -> Bool {
   @task == earlier.task
     and @recipe == earlier.recipe
+    and @reasons == earlier.reasons
     and (every name, found in earlier.inputs { @inputs.has(name) and @inputs[name] == found })
     and (earlier.conflicts.is_empty() or not @conflicts.is_empty())
+}
+
+// Says that a report about a name added a conflict just if it contradicted `known`, and that the
+// conflict gives both sides.
+spec fn Run.notes_conflict(self, earlier: Run, name: Str, known: Contents, found: Str?) -> Bool {
+  if known.has(name) and known[name] != found and not earlier.conflicts.has(name) {
+    @conflicts.get(name) is some(change)
+      and change.name == name
+      and change.recorded == known[name]
+      and change.found == found
+      and every other: Text {
+        other == name or @conflicts.get(other) == earlier.conflicts.get(other)
+      }
+  } else {
+    identical(@conflicts, earlier.conflicts)
+  }
 }
 
 // Reports the fingerprint of what the task read, or none if it looked and found nothing. What the
@@ -38,6 +58,20 @@ pub fn Run.read(edit self, name: Str, found: Str?) {
     } else {
       @inputs.has(name) and @inputs[name] == found
     }
+  }
+
+  claim @notes_conflict(
+    old self,
+    name,
+    if @outputs.has(name) { @outputs } else { old @inputs },
+    found,
+  )
+
+  // Nothing else becomes an input, and inputs stay in the order in which they were first read.
+  claim if @outputs.has(name) or (old @inputs).has(name) {
+    identical(@inputs, old @inputs)
+  } else {
+    @inputs.keys() == (old @inputs).keys() + [name] and @inputs.get(name) == some(found)
   }
 
   earlier = if @outputs.has(name) { @outputs.get(name) } else { @inputs.get(name) }
@@ -57,6 +91,7 @@ pub fn Run.wrote(edit self, name: Str, written: Str?) {
   }
 
   claim if @conflicts.is_empty() and @inputs.has(name) { @inputs[name] == written }
+  claim identical(@inputs, old @inputs) and @notes_conflict(old self, name, @inputs, written)
 
   if @inputs.get(name) is some(known) and known != written {
     @note_conflict(Change { name, recorded: known, found: written })
@@ -74,6 +109,12 @@ fn Run.note_conflict(edit self, take change: Change) {
 pub fn changed_midway<E>(run: Run, look: fn(Str) -> Fingerprint? fails E) -> List<Change> fails E {
   claim if succeeds {
     result.is_empty() == (run.conflicts.is_empty() and finds_all(look, run.inputs))
+  }
+
+  claim if succeeds {
+    every change in result {
+      run.conflicts.values().has(change) or is_change_of(change, run.inputs, look)
+    }
   }
 
   var survey = Survey.new()
