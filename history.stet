@@ -26,9 +26,18 @@ pub fn History.new(take last_reasons: Reasons) -> History {
   History { traces: [], produces: Set(), last_reasons, setback: none }
 }
 
+// The traces that stay behind a new one: the most recent of those that it doesn't repeat.
+pub spec fn kept(traces: [Trace], added: Trace, limit: Int) -> [Trace] {
+  others = traces.filter(older => older.recipe != added.recipe or older.inputs != added.inputs)
+  others[..min(others.size, max(limit - 1, 0))]
+}
+
 // Adds the trace of a run that has just finished. An older trace with the same recipe and inputs is
 // replaced, or a forced rerun could never get rid of a bad output.
 pub fn History.add(edit self, take trace: Trace, limit: TraceLimit) {
+  claim identical(@traces, [old trace] + kept(old @traces, old trace, limit))
+  claim @setback is none
+
   @traces.retain(older => older.recipe != trace.recipe or older.inputs != trace.inputs)
   @traces.insert(0, trace)
   @traces.truncate(limit)
@@ -41,6 +50,8 @@ pub fn History.trim(edit self, limit: TraceLimit) { @traces.truncate(limit) }
 // Notes that the task was skipped or restored by one of its traces.
 pub fn History.reuse(edit self, at: Size) {
   require at < @traces.size
+  claim identical(@traces, [(old @traces)[at]] + (old @traces)[..at] + (old @traces)[at + 1..])
+  claim @setback is none
 
   trace = @traces.remove(at)
   @produces = products(trace.outputs)

@@ -12,7 +12,7 @@ import ./checksum
 import ./choice {
   Choice, choose, is_borne_out, is_complete, is_repeated, is_restorable, is_up_to_date, restores,
 }
-import ./history { History }
+import ./history { History, kept }
 import ./reason
 import ./run as runs
 import ./trace as traces { finds, finds_all, is_change_of }
@@ -40,6 +40,14 @@ pub type Record {
   histories: Map<Text, History>,
   written: Written,
 }
+  // Only `finish` makes a trace, so each one came from a recorded run of its task.
+  claim every pub method except [finish] {
+    every task: Text {
+      every trace in @traces(task) {
+        any earlier in (old self).traces(task) { identical(trace, earlier) }
+      }
+    }
+  }
 
 pub Record is Equal
 Record is Bytes { is_saved = true }
@@ -58,6 +66,10 @@ pub LoadError is Shown {
 
 // Each task keeps up to `max_traces` traces, and drops the one that it used least recently.
 pub fn Record.new(max_traces: TraceLimit = 8) -> Record {
+  claim result.max_traces == max_traces
+    and result.histories.is_empty()
+    and result.written.is_empty()
+
   Record { max_traces, histories: Map(), written: Map() }
 }
 
@@ -77,6 +89,13 @@ pub fn Record.traces(self, task: Str) -> [Trace] {
 
 spec fn Record.has_traces_of(self, other: Record) -> Bool {
   every task: Text { identical(@traces(task), other.traces(task)) }
+}
+
+// Says that the limit is the same, and so is all that's remembered about every other task.
+spec fn Record.differs_only_in(self, task: Str, earlier: Record) -> Bool {
+  @max_traces == earlier.max_traces and every other: Text {
+    other == task or identical(@histories.get(other), earlier.histories.get(other))
+  }
 }
 
 // Returns the reasons that a task's latest run was started for, or none if it never ran.
@@ -132,8 +151,11 @@ pub fn Record.decide<E>(
   look: fn(Str) -> Fingerprint? fails E,
   has_copy: fn(Str, Str) -> Bool fails E,
 ) -> Decision fails E {
+  spec past = (old self).traces(task)
+
   claim if succeeds { (old self).justifies(result, task, recipe, look, has_copy) }
-  claim if fails { identical(self, old self) }
+  claim if fails or result is :run(_) { identical(self, old self) }
+  claim @differs_only_in(task, old self) and @why_last_ran(task) == (old self).why_last_ran(task)
 
   // The trace that was used comes first afterward, which is what `leftovers` goes by.
   claim if succeeds and result is not :run(_) {
@@ -146,7 +168,11 @@ pub fn Record.decide<E>(
       }
   }
 
-  claim if succeeds and result is not :run(_) { @setback(task) is none }
+  claim if succeeds and result is not :run(_) {
+    @setback(task) is none and any at in 0..past.size {
+      identical(@traces(task), [past[at]] + past[..at] + past[at + 1..])
+    }
+  }
 
   chosen = choose(@traces(task), recipe, look, has_copy)
   decision = @decision(task, chosen)
@@ -186,7 +212,7 @@ fn Record.decision(self, task: Str, take chosen: Choice) -> Decision {
 // Starts a run, for the reasons that `decide` gave or else by force. Report its reads and writes to
 // the result, and then pass that to `finish` or `abandon`. Until then it counts as unfinished.
 pub fn Record.start(edit self, task: Str, recipe: Str, reasons: Reasons = [:forced]) -> Run {
-  claim @has_traces_of(old self)
+  claim @has_traces_of(old self) and @differs_only_in(task, old self)
   claim @setback(task) == :unfinished and @why_last_ran(task) == reasons
   claim result.task == task and result.recipe == recipe and result.reasons == reasons
   claim result.inputs.is_empty() and result.outputs.is_empty() and result.conflicts.is_empty()
@@ -209,9 +235,15 @@ pub fn Record.finish<E>(edit self, take run: Run, look: fn(Str) -> Fingerprint? 
       and trace.recipe == (old run).recipe
       and identical(trace.inputs, (old run).inputs)
       and identical(trace.outputs, (old run).outputs)
+      and identical(
+        @traces((old run).task)[1..],
+        kept((old self).traces((old run).task), trace, @max_traces),
+      )
   } else {
     @has_traces_of(old self)
   }
+
+  claim @differs_only_in((old run).task, old self)
 
   claim if succeeds and result is :discarded(changes) {
     changes.size > 0 and every change in changes {
@@ -242,7 +274,7 @@ pub fn Record.finish<E>(edit self, take run: Run, look: fn(Str) -> Fingerprint? 
 
 // Ends a run that failed. The task's earlier traces are still good.
 pub fn Record.abandon(edit self, take run: Run) {
-  claim @has_traces_of(old self)
+  claim @has_traces_of(old self) and @differs_only_in((old run).task, old self)
   claim @setback((old run).task) == :failed and @why_last_ran((old run).task) == (old run).reasons
 
   @end(run, :failed)
@@ -281,6 +313,8 @@ pub fn Record.leftovers<E>(
     every name in result.untouched { finds(look, name, (old @written)[name]) }
   }
 
+  claim identical(self, Record { ..old self, written: @written })
+
   sweep(edit @written, @produced_by(tasks), look)
 }
 
@@ -298,16 +332,31 @@ fn Record.produced_by(self, tasks: [Text]) -> Set<Text> {
 }
 
 // Stops listing a leftover that's meant to stay, until a task produces it again.
-pub fn Record.disown(edit self, name: Str) { @written.swap_remove(name) }
+pub fn Record.disown(edit self, name: Str) {
+  claim identical(self, Record { ..old self, written: @written })
+
+  @written.swap_remove(name)
+}
 
 // Lists every task that the record knows of.
 pub fn Record.tasks(self) -> List<Text> { @histories.keys().sorted() }
 
 // Drops a task's traces and reasons. Its outputs count as leftovers until it has run again.
-pub fn Record.forget(edit self, task: Str) { @histories.swap_remove(task) }
+pub fn Record.forget(edit self, task: Str) {
+  claim not @histories.has(task) and @differs_only_in(task, old self)
+
+  @histories.swap_remove(task)
+}
 
 // Changes how many traces each task keeps, and drops any that are over the new limit.
 pub fn Record.set_max_traces(edit self, max_traces: TraceLimit) {
+  claim @max_traces == max_traces
+  claim every task: Text {
+    identical(@traces(task), (old self).traces(task).first_items(max_traces))
+      and @setback(task) == (old self).setback(task)
+      and @why_last_ran(task) == (old self).why_last_ran(task)
+  }
+
   for _, edit known in @histories { known.trim(max_traces) }
   @max_traces = max_traces
 }

@@ -240,6 +240,25 @@ test "the limit on traces can be lowered and raised" {
   expect record.traces("t").size == 20
 }
 
+test "a lower limit trims every task" {
+  var record = Record.new()
+  tasks = ["", "t", "a longer name", "é/".repeat(200)]
+  for task in tasks {
+    for n in 0..3 { record.ran(task, "a={n}", "") }
+  }
+
+  record.set_max_traces(2)
+  for task in tasks {
+    expect record.traces(task) == [trace_of("r", "a=2", ""), trace_of("r", "a=1", "")]
+  }
+}
+
+test "a task keeps 8 traces by default" {
+  var record = Record.new()
+  for n in 0..9 { record.ran("t", "a={n}", "") }
+  expect record.traces("t") == List.filled_by(8, age => trace_of("r", "a={8 - age}", ""))
+}
+
 // It has something of each kind that a record saves.
 fn busy_record() -> Record {
   var record = Record.new(max_traces: 3)
