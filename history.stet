@@ -36,6 +36,10 @@ pub spec fn kept(traces: [Trace], added: Trace, limit: Int) -> [Trace] {
 // replaced, or a forced rerun could never get rid of a bad output.
 pub fn History.add(edit self, take trace: Trace, limit: TraceLimit) {
   claim identical(@traces, [old trace] + kept(old @traces, old trace, limit))
+  claim every older in @traces[1..] {
+    any earlier in old @traces { identical(older, earlier) }
+  }
+
   claim @setback is none
 
   @traces.retain(older => older.recipe != trace.recipe or older.inputs != trace.inputs)

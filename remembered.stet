@@ -15,8 +15,8 @@ import ./choice {
 import ./history { History, kept }
 import ./reason
 import ./run as runs
-import ./trace as traces { finds, finds_all, is_change_of }
-import ./written { Written, note_outputs, sweep }
+import ./trace as traces { finds, finds_all, is_change_of, leaves }
+import ./written { Written, note_outputs, notes, sweep }
 
 pub type Change = traces.Change
 pub type Fingerprint = traces.Fingerprint
@@ -46,6 +46,13 @@ pub type Record {
       every trace in @traces(task) {
         any earlier in (old self).traces(task) { identical(trace, earlier) }
       }
+    }
+  }
+
+  // Only the end of a run can make a name an output, so each one was written by some task.
+  claim every pub method except [finish, abandon] {
+    every name: Text {
+      if @has_output(name) { (old self).has_output(name) }
     }
   }
 
@@ -95,6 +102,21 @@ spec fn Record.has_traces_of(self, other: Record) -> Bool {
 spec fn Record.differs_only_in(self, task: Str, earlier: Record) -> Bool {
   @max_traces == earlier.max_traces and every other: Text {
     other == task or identical(@histories.get(other), earlier.histories.get(other))
+  }
+}
+
+// Says that a name could become a leftover with no further run, as a skip or a restore can make a
+// trace's outputs count again.
+spec fn Record.has_output(self, name: Str) -> Bool {
+  @written.has(name) or any task: Text {
+    any trace in @traces(task) { leaves(trace.outputs, name) }
+  }
+}
+
+// Says that what a run wrote has been noted, and that no other name has become an output.
+spec fn Record.notes_outputs_of(self, run: Run, earlier: Record) -> Bool {
+  notes(@written, earlier.written, run.inputs, run.outputs) and every name: Text {
+    if @has_output(name) { earlier.has_output(name) or leaves(run.outputs, name) }
   }
 }
 
@@ -161,6 +183,7 @@ pub fn Record.decide<E>(
   claim if succeeds and result is not :run(_) {
     @traces(task).first() is some(used)
       and is_repeated(used, recipe, look)
+      and notes(@written, old @written, used.inputs, used.outputs)
       and if result is :restore(changes) {
         restores(changes, used, look)
       } else {
@@ -213,6 +236,7 @@ fn Record.decision(self, task: Str, take chosen: Choice) -> Decision {
 // the result, and then pass that to `finish` or `abandon`. Until then it counts as unfinished.
 pub fn Record.start(edit self, task: Str, recipe: Str, reasons: Reasons = [:forced]) -> Run {
   claim @has_traces_of(old self) and @differs_only_in(task, old self)
+  claim identical(@written, old @written)
   claim @setback(task) == :unfinished and @why_last_ran(task) == reasons
   claim result.task == task and result.recipe == recipe and result.reasons == reasons
   claim result.inputs.is_empty() and result.outputs.is_empty() and result.conflicts.is_empty()
@@ -244,6 +268,7 @@ pub fn Record.finish<E>(edit self, take run: Run, look: fn(Str) -> Fingerprint? 
   }
 
   claim @differs_only_in((old run).task, old self)
+  claim @notes_outputs_of(old run, old self)
 
   claim if succeeds and result is :discarded(changes) {
     changes.size > 0 and every change in changes {
@@ -275,6 +300,7 @@ pub fn Record.finish<E>(edit self, take run: Run, look: fn(Str) -> Fingerprint? 
 // Ends a run that failed. The task's earlier traces are still good.
 pub fn Record.abandon(edit self, take run: Run) {
   claim @has_traces_of(old self) and @differs_only_in((old run).task, old self)
+  claim @notes_outputs_of(old run, old self)
   claim @setback((old run).task) == :failed and @why_last_ran((old run).task) == (old run).reasons
 
   @end(run, :failed)
@@ -282,6 +308,12 @@ pub fn Record.abandon(edit self, take run: Run) {
 
 // Notes what a run wrote, which is out there whether or not the run is recorded.
 fn Record.end(edit self, run: Run, take setback: Setback) {
+  claim @histories.has(run.task)
+    and @has_traces_of(old self)
+    and @differs_only_in(run.task, old self)
+  claim @setback(run.task) == old setback and @why_last_ran(run.task) == run.reasons
+  claim notes(@written, old @written, run.inputs, run.outputs)
+
   @note(run, setback)
   @histories[run.task].add_products(run.outputs)
   note_outputs(edit @written, run.inputs, run.outputs)
@@ -334,6 +366,10 @@ fn Record.produced_by(self, tasks: [Text]) -> Set<Text> {
 // Stops listing a leftover that's meant to stay, until a task produces it again.
 pub fn Record.disown(edit self, name: Str) {
   claim identical(self, Record { ..old self, written: @written })
+  claim not @written.has(name)
+  claim every other: Text {
+    other == name or @written.get(other) == (old @written).get(other)
+  }
 
   @written.swap_remove(name)
 }
@@ -344,13 +380,14 @@ pub fn Record.tasks(self) -> List<Text> { @histories.keys().sorted() }
 // Drops a task's traces and reasons. Its outputs count as leftovers until it has run again.
 pub fn Record.forget(edit self, task: Str) {
   claim not @histories.has(task) and @differs_only_in(task, old self)
+  claim identical(@written, old @written)
 
   @histories.swap_remove(task)
 }
 
 // Changes how many traces each task keeps, and drops any that are over the new limit.
 pub fn Record.set_max_traces(edit self, max_traces: TraceLimit) {
-  claim @max_traces == max_traces
+  claim @max_traces == max_traces and identical(@written, old @written)
   claim every task: Text {
     identical(@traces(task), (old self).traces(task).first_items(max_traces))
       and @setback(task) == (old self).setback(task)

@@ -214,6 +214,15 @@ test "a source that a task only rewrote is never left over" {
   expect record.left([], "source=tidy") == ""
 }
 
+test "an output that its task looked for before making it can be left over" {
+  var record = Record.new()
+  run = record.run_of("t", "x", "x=X")
+  expect record.finish(take run, _ => "X") == :discarded([change("x", none, "X")])
+  record.ran("t", "x=X", "x=X")
+  expect record.left(["t"], "x=X") == ""
+  expect record.left([], "x=X") == "x"
+}
+
 test "an output that a task rewrote is left over unless a person had edited it" {
   var record = Record.new()
   record.ran("generate", "", "x=X y=Y")

@@ -31,6 +31,9 @@ pub Change is Shown {
   }
 }
 
+// Says that a run left something under this name. What it removed doesn't count.
+pub spec fn leaves(outputs: Contents, name: Str) -> Bool { outputs.get(name) is some(some(_)) }
+
 // Says that a name has this fingerprint now, or for none, that it's absent.
 pub spec fn finds<E>(
   look: fn(Str) -> Fingerprint? fails E,
