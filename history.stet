@@ -1,7 +1,7 @@
 // What's remembered about one task.
 import bytes { Bytes }
 import ./reason { Reason, Reasons, Setback }
-import ./trace { Contents, Trace }
+import ./trace { Contents, Trace, leaves }
 
 pub type TraceLimit = Int where it >= 1
 
@@ -26,6 +26,13 @@ pub fn History.new(take last_reasons: Reasons) -> History {
   History { traces: [], produces: Set(), last_reasons, setback: none }
 }
 
+// Says that the task produces just what its first trace does, and has had no setback since.
+pub spec fn History.starts_afresh(self) -> Bool {
+  @setback is none
+    and @traces.size > 0
+    and every name: Text { @produces.has(name) == leaves(@traces[0].outputs, name) }
+}
+
 // The traces that stay behind a new one: the most recent of those that it doesn't repeat.
 pub spec fn kept(traces: [Trace], added: Trace, limit: Int) -> [Trace] {
   others = traces.filter(older => older.recipe != added.recipe or older.inputs != added.inputs)
@@ -40,7 +47,7 @@ pub fn History.add(edit self, take trace: Trace, limit: TraceLimit) {
     any earlier in old @traces { identical(older, earlier) }
   }
 
-  claim @setback is none
+  claim @starts_afresh()
 
   @traces.retain(older => older.recipe != trace.recipe or older.inputs != trace.inputs)
   @traces.insert(0, trace)
@@ -55,7 +62,7 @@ pub fn History.trim(edit self, limit: TraceLimit) { @traces.truncate(limit) }
 pub fn History.reuse(edit self, at: Size) {
   require at < @traces.size
   claim identical(@traces, [(old @traces)[at]] + (old @traces)[..at] + (old @traces)[at + 1..])
-  claim @setback is none
+  claim @starts_afresh()
 
   trace = @traces.remove(at)
   @produces = products(trace.outputs)
@@ -63,11 +70,17 @@ pub fn History.reuse(edit self, at: Size) {
   @setback = none
 }
 
-pub fn History.add_products(edit self, outputs: Contents) { @produces.add_all(products(outputs)) }
+pub fn History.add_products(edit self, outputs: Contents) {
+  claim every name: Text {
+    @produces.has(name) == ((old @produces).has(name) or leaves(outputs, name))
+  }
+
+  @produces.add_all(products(outputs))
+}
 
 // An output that a run removed isn't something that it produces.
 fn products(outputs: Contents) -> Set<Text> {
-  claim every name: Text { result.has(name) == (outputs.get(name) is some(some(_))) }
+  claim every name: Text { result.has(name) == leaves(outputs, name) }
 
   var names = Set<Text>()
   for name, output in outputs {

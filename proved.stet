@@ -1,7 +1,7 @@
 // This file is only here for its proofs, and the package's users can't import it. A function that
 // takes a closure is proved for those that it's given, so these give it one for any world at all.
 import ./remembered { Decision, Leftovers, Outcome, Record, Run }
-import ./trace { Fingerprint }
+import ./trace { Contents, Fingerprint }
 
 pub data World {
   present: Map<Text, Fingerprint>,
@@ -22,7 +22,18 @@ fn World.has_copy(self, name: Str, fingerprint: Str) -> Bool {
   @copies.has((name, fingerprint))
 }
 
+spec fn World.holds(self, contents: Contents) -> Bool {
+  every name, recorded in contents { not @unreadable.has(name) and @present.get(name) == recorded }
+}
+
 pub fn decide_in(world: World, edit record: Record, task: Str, recipe: Str) -> Decision {
+  // This is rule 1, in terms that share nothing with the package's own claims.
+  claim if succeeds {
+    (result is :skip) == any trace in (old record).traces(task) {
+      trace.recipe == recipe and world.holds(trace.inputs) and world.holds(trace.outputs)
+    }
+  }
+
   record.decide(task, recipe, name => world.look(name), (name, it) => world.has_copy(name, it))
 }
 
@@ -107,8 +118,7 @@ pub fn run_undisturbed(
   prove record.traces(task).size > 0
   spec trace = record.traces(task)[0]
   prove trace.recipe == recipe
-  prove every name, found in trace.inputs { found == world.present.get(name) }
-  prove every name, written in trace.outputs { written == world.present.get(name) }
+  prove world.holds(trace.inputs) and world.holds(trace.outputs)
   decide_in(world, edit record, task, recipe)
 }
 
@@ -127,4 +137,29 @@ pub fn decide_after_appearance(
   }
 
   decide_in(world, edit record, task, recipe)
+}
+
+// The harm that rule 6 guards against: a run writes something, and however it ends, that's offered
+// for removal while its task still exists.
+pub fn leftovers_after_writing(
+  world: World,
+  edit record: Record,
+  take run: Run,
+  name: Str,
+  fingerprint: Str,
+  is_abandoned: Bool,
+  tasks: [Text],
+) -> Leftovers {
+  claim if succeeds and tasks.has((old run).task) {
+    not result.untouched.has(name) and not result.edited.has(name)
+  }
+
+  run.wrote(name, fingerprint)
+  if is_abandoned {
+    record.abandon(take run)
+  } else {
+    _ = finish_in(world, edit record, take run) catch _ {}
+  }
+
+  leftovers_in(world, edit record, tasks)
 }

@@ -16,7 +16,7 @@ import ./history { History, kept }
 import ./reason
 import ./run as runs
 import ./trace as traces { finds, finds_all, is_change_of, leaves }
-import ./written { Written, note_outputs, notes, sweep }
+import ./written { Written, note_outputs, notes, passes_over, sorts_out, sweep }
 
 pub type Change = traces.Change
 pub type Fingerprint = traces.Fingerprint
@@ -105,6 +105,27 @@ spec fn Record.differs_only_in(self, task: Str, earlier: Record) -> Bool {
   }
 }
 
+spec fn Record.produces(self, task: Str, name: Str) -> Bool {
+  @histories.get(task) is some(known) and known.produces.has(name)
+}
+
+// Says that a task produces what a trace left in place, and nothing else.
+spec fn Record.produces_just(self, task: Str, trace: Trace) -> Bool {
+  every name: Text { @produces(task, name) == leaves(trace.outputs, name) }
+}
+
+// Says that a run's task produces what it did before, and also what the run left in place.
+spec fn Record.adds_products_of(self, run: Run, earlier: Record) -> Bool {
+  every name: Text {
+    @produces(run.task, name) == (earlier.produces(run.task, name) or leaves(run.outputs, name))
+  }
+}
+
+// Says that a task wrote this name, and that none of `tasks` produces it.
+spec fn Record.is_stray(self, name: Str, tasks: [Text]) -> Bool {
+  @written.has(name) and every task in tasks { not @produces(task, name) }
+}
+
 // Says that a name could become a leftover with no further run, as a skip or a restore can make a
 // trace's outputs count again.
 spec fn Record.has_output(self, name: Str) -> Bool {
@@ -184,6 +205,7 @@ pub fn Record.decide<E>(
     @traces(task).first() is some(used)
       and is_repeated(used, recipe, look)
       and notes(@written, old @written, used.inputs, used.outputs)
+      and @produces_just(task, used)
       and if result is :restore(changes) {
         restores(changes, used, look)
       } else {
@@ -237,6 +259,7 @@ fn Record.decision(self, task: Str, take chosen: Choice) -> Decision {
 pub fn Record.start(edit self, task: Str, recipe: Str, reasons: Reasons = [:forced]) -> Run {
   claim @has_traces_of(old self) and @differs_only_in(task, old self)
   claim identical(@written, old @written)
+  claim every name: Text { @produces(task, name) == (old self).produces(task, name) }
   claim @setback(task) == :unfinished and @why_last_ran(task) == reasons
   claim result.task == task and result.recipe == recipe and result.reasons == reasons
   claim result.inputs.is_empty() and result.outputs.is_empty() and result.conflicts.is_empty()
@@ -259,12 +282,13 @@ pub fn Record.finish<E>(edit self, take run: Run, look: fn(Str) -> Fingerprint? 
       and trace.recipe == (old run).recipe
       and identical(trace.inputs, (old run).inputs)
       and identical(trace.outputs, (old run).outputs)
+      and @produces_just((old run).task, trace)
       and identical(
         @traces((old run).task)[1..],
         kept((old self).traces((old run).task), trace, @max_traces),
       )
   } else {
-    @has_traces_of(old self)
+    @has_traces_of(old self) and @adds_products_of(old run, old self)
   }
 
   claim @differs_only_in((old run).task, old self)
@@ -300,7 +324,7 @@ pub fn Record.finish<E>(edit self, take run: Run, look: fn(Str) -> Fingerprint? 
 // Ends a run that failed. The task's earlier traces are still good.
 pub fn Record.abandon(edit self, take run: Run) {
   claim @has_traces_of(old self) and @differs_only_in((old run).task, old self)
-  claim @notes_outputs_of(old run, old self)
+  claim @notes_outputs_of(old run, old self) and @adds_products_of(old run, old self)
   claim @setback((old run).task) == :failed and @why_last_ran((old run).task) == (old run).reasons
 
   @end(run, :failed)
@@ -312,7 +336,7 @@ fn Record.end(edit self, run: Run, take setback: Setback) {
     and @has_traces_of(old self)
     and @differs_only_in(run.task, old self)
   claim @setback(run.task) == old setback and @why_last_ran(run.task) == run.reasons
-  claim notes(@written, old @written, run.inputs, run.outputs)
+  claim notes(@written, old @written, run.inputs, run.outputs) and @adds_products_of(run, old self)
 
   @note(run, setback)
   @histories[run.task].add_products(run.outputs)
@@ -342,8 +366,16 @@ pub fn Record.leftovers<E>(
   }
 
   claim if succeeds {
-    every name in result.untouched { finds(look, name, (old @written)[name]) }
+    every name: Text {
+      if (old self).is_stray(name, tasks) {
+        sorts_out(result, @written, name, (old @written)[name], look)
+      } else {
+        passes_over(result, @written, name, old @written)
+      }
+    }
   }
+
+  claim if fails { identical(self, old self) }
 
   claim identical(self, Record { ..old self, written: @written })
 
@@ -351,8 +383,8 @@ pub fn Record.leftovers<E>(
 }
 
 fn Record.produced_by(self, tasks: [Text]) -> Set<Text> {
-  claim every task in tasks {
-    if @histories.get(task) is some(known) { result.has_all(known.produces) }
+  claim every name: Text {
+    result.has(name) == any task in tasks { @produces(task, name) }
   }
 
   var produced = Set<Text>()
@@ -390,6 +422,7 @@ pub fn Record.set_max_traces(edit self, max_traces: TraceLimit) {
   claim @max_traces == max_traces and identical(@written, old @written)
   claim every task: Text {
     identical(@traces(task), (old self).traces(task).first_items(max_traces))
+      and (every name: Text { @produces(task, name) == (old self).produces(task, name) })
       and @setback(task) == (old self).setback(task)
       and @why_last_ran(task) == (old self).why_last_ran(task)
   }

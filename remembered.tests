@@ -205,6 +205,18 @@ test "what an unrecorded run wrote is left over only once the task has done with
   expect record.left(["t"], "x=X half=H") == "half"
 }
 
+test "a task doesn't produce what it removed" {
+  var record = Record.new()
+  match each("recorded", "failed", "discarded") {
+    "recorded" => record.ran("clean", "a=1", "x")
+    "failed" => record.abandon(record.run_of("clean", "a=1", "x"))
+    else => expect record.finish(record.run_of("clean", "a=1", "x"), _ => "2") is :discarded(_)
+  }
+
+  record.ran("t", "", "x=X")
+  expect record.left(["clean"], "x=X") == "x"
+}
+
 test "a source that a task only rewrote is never left over" {
   var record = Record.new()
   run = record.run_of("format", "source=messy", "source=tidy")

@@ -44,6 +44,27 @@ pub fn note_outputs(edit written: Written, inputs: Contents, outputs: Contents) 
   }
 }
 
+// Says that a name is listed by what's there now, or else is gone and has been forgotten.
+pub spec fn sorts_out<E>(
+  listed: Leftovers,
+  after: Written,
+  name: Str,
+  fingerprint: Str,
+  look: fn(Str) -> Fingerprint? fails E,
+) -> Bool {
+  look(name) returns found
+    and listed.untouched.has(name) == (found == fingerprint)
+    and listed.edited.has(name) == (found is not none and found != fingerprint)
+    and if found is none { not after.has(name) } else { after.get(name) == fingerprint }
+}
+
+// Says that a name is neither listed nor forgotten.
+pub spec fn passes_over(listed: Leftovers, after: Written, name: Str, before: Written) -> Bool {
+  not listed.untouched.has(name)
+    and not listed.edited.has(name)
+    and after.get(name) == before.get(name)
+}
+
 // Sorts out what was written but is no longer produced. It forgets what has since been removed, so
 // that a later file of the same name isn't taken for a leftover.
 pub fn sweep<E>(
@@ -57,36 +78,30 @@ pub fn sweep<E>(
     }
   }
 
-  claim if succeeds {
-    every name in result.untouched { finds(look, name, (old written)[name]) }
-  }
-
+  claim every name, _ in written { (old written).has(name) }
   claim if fails { identical(written, old written) }
   claim if succeeds {
     every name: Text {
-      if not produced.has(name) and finds(look, name, none) {
-        not written.has(name)
+      if (old written).has(name) and not produced.has(name) {
+        sorts_out(result, written, name, (old written)[name], look)
       } else {
-        written.get(name) == (old written).get(name)
+        passes_over(result, written, name, old written)
       }
     }
   }
 
   var untouched = List<Text>(), edited = List<Text>(), gone = Set<Text>()
   for name, fingerprint in written {
-    invariant every done: Text {
-      gone.has(done)
-        == (written.has(done)
-          and not _rest.has(done)
-          and not produced.has(done)
-          and finds(look, done, none))
+    invariant every other: Text {
+      if written.has(other) and not produced.has(other) and not _rest.has(other) {
+        look(other) returns found
+          and gone.has(other) == (found is none)
+          and untouched.has(other) == (found == written[other])
+          and edited.has(other) == (found is not none and found != written[other])
+      } else {
+        not gone.has(other) and not untouched.has(other) and not edited.has(other)
+      }
     }
-
-    invariant every done in untouched {
-      written.has(done) and not produced.has(done) and finds(look, done, written[done])
-    }
-
-    invariant every done in edited { written.has(done) and not produced.has(done) }
 
     if produced.has(name) { continue }
     match look(name) {
