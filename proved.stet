@@ -1,5 +1,6 @@
 // This file is only here for its proofs, and the package's users can't import it. A function that
 // takes a closure is proved for those that it's given, so these give it one for any world at all.
+import crc
 import ./remembered { Decision, Leftovers, Outcome, Record, Run }
 import ./trace { Contents, Fingerprint }
 
@@ -51,6 +52,13 @@ pub fn leftovers_in(world: World, edit record: Record, tasks: [Text]) -> Leftove
 
 pub proof fn restart_changes_nothing(record: Record) {
   claim Record.from_bytes(record.to_bytes()) == record
+}
+
+// Nothing loads without the header and a checksum of all that follows.
+pub proof fn loading_checks_every_byte(saved: [u8]) {
+  claim if Record.from_bytes(saved) succeeds {
+    saved.starts_with("remembered\n") and saved.le32(11) == crc.crc32(0, saved[15..])
+  }
 }
 
 pub data Report { is_write: Bool, name: Text, fingerprint: Fingerprint? }

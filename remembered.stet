@@ -88,6 +88,12 @@ pub fn Record.from_bytes(saved: [u8]) -> Record fails LoadError {
   bytes.try_decode<Record>(body) else fail :incompatible
 }
 
+// `==` ignores the order of a trace's inputs and outputs, which answers and looks follow. A copy
+// has the same entries in the same order.
+pub proof fn restart_keeps_order(record: Record) {
+  claim bytes.is_copy(Record.from_bytes(record.to_bytes()), record)
+}
+
 // Returns a task's traces, with the one that it used most recently first.
 pub fn Record.traces(self, task: Str) -> [Trace] {
   known = @histories.get(task) else return []

@@ -305,6 +305,29 @@ test "a restart keeps the traces, the leftovers and the reasons" {
     and explain(reasons) == "its recipe changed; input a appeared"
 }
 
+test "reasons, restores and looks keep their order, with or without a restart" {
+  var record = Record.new(), asked = List<Text>()
+  record.ran("t", "m=1 z=1 a=1", "y=Y b=B n=N")
+  record.ran("t", "z=2 a=2 m=2", "")
+  if each(false, true) { record = Record.from_bytes(record.to_bytes()) }
+
+  expect record.ask("t", "")
+    == :run(["z", "a", "m"].map(it => :input_changed(change(it, "2", none))))
+  decision = record.decide(
+    "t",
+    "r",
+    name => {
+      asked.push(name)
+      look_in("a=1 m=1 z=1", name)
+    },
+    (_, _) => true,
+  )
+
+  expect decision
+    == :restore([change("y", "Y", none), change("b", "B", none), change("n", "N", none)])
+  expect asked == ["z", "m", "a", "y", "b", "n"]
+}
+
 test "a record that's cut short, added to or has any bit wrong is refused" {
   saved = busy_record().to_bytes()
   expect Record.from_bytes(saved + [0]) fails :damaged
