@@ -1,28 +1,55 @@
 // Drives the package as a build tool would, through edits, mishaps and restarts. Each answer is
 // compared with a plain model, and each skip and restore with what a fresh run would have written.
 import random
-import remembered { Change, Decision, Reason, Record }
+import remembered { Change, Decision, Reason, Record, Run }
+import ./tasks { Files, Job, Recipe, Report, Task, after_fresh_run, set }
 
-type Task = one | two
-type Recipe = plain | fancy
-type File = a | b | c | one_x | one_y | two_x | two_y
+type File = a | b | c | one_x | one_y | two_x | two_y | common
 type Value = absent | p | q
-type Mishap = no_mishap | edited_midway(File, Value) | failure | crash
-type Step = change(File, Value) | build(Task, Recipe, Mishap) | lose_copies | restart | clean(Task?)
 
-type Files = Map<Text, Text>
+// An edit comes after that many of the task's reads and writes.
+type Progress = Int where 1 <= it <= 9
+type Mishap = no_mishap | edited_midway(Progress, File, Value) | failure | crash
+
+type Step =
+  | change(File, Value)
+  | build(Task, Recipe, Mishap)
+  | force(Task, Recipe, Mishap)
+  | lose_copies
+  | restart
+  | clean(Task?)
+
 type Facts = List<(Text, Text?)>
 data Past { task: Task, recipe: Recipe, reads: Facts, writes: Facts }
 
-// What a task really does. Which files it reads and writes depends on a, and two reads from one.
-fn fresh_run(task: Task, recipe: Recipe, files: Files) -> Past {
-  var reads: Facts = [], names: List<Text> = ["a", if files.get("a") == "p" { "b" } else { "c" }]
-  if task is :two { names.push("one_x") }
-  for name in names { reads.push((name, files.get(name))) }
-  made = "{task.name} {recipe.name} {reads.map(fact => fact.1 else "-").join(",")}"
-  var writes: Facts = [("{task.name}_x", made)]
-  if files.has("a") { writes.push(("{task.name}_y", "y of {made}")) }
-  Past { task, recipe, reads, writes }
+// A name is an input if the first report about it is a read, and its last write is an output.
+fn past_of(job: Job) -> Past {
+  var reads: Facts = [], writes = Map<Text, Text?>()
+  for at, report in job.reports {
+    if report.is_write {
+      writes[report.name] = report.content
+    } else if job.reports[..at].all(earlier => earlier.name != report.name) {
+      reads.push((report.name, report.content))
+    }
+  }
+
+  Past { task: job.task, recipe: job.recipe, reads, writes: writes.into_list() }
+}
+
+// A read has to agree with the report before it, and a write with what the name was first read as.
+fn contradictions(reports: [Report]) -> List<Change> {
+  var found = List<Change>()
+  for at, report in reports {
+    earlier = reports[..at].filter(it => it.name == report.name)
+    if earlier.is_empty() or found.any(it => it.name == report.name) { continue }
+    if report.is_write and earlier[0].is_write { continue }
+    recorded = earlier[earlier.size - 1].content
+    if recorded != report.content {
+      found.push(Change { name: report.name, recorded, found: report.content })
+    }
+  }
+
+  found
 }
 
 fn differences(facts: Facts, files: Files) -> List<Change> {
@@ -36,45 +63,56 @@ const max_traces = 3
 type Project {
   record: Record,
   files: Files = Map(),
-  copies: Set<Text> = Set(),
+  copies: Set<(Text, Text)> = Set(),
   // The rest is the model. The run that was used most recently comes first.
   past: List<Past> = [],
   setbacks: Map<Task, Reason> = Map(),
+  last_reasons: Map<Task, List<Reason>> = Map(),
   products: Map<Task, List<Text>> = Map(),
   written: Files = Map(),
   answers: Map<Text, Int> = Map(),
-}
-
-fn Project.set(edit self, name: Str, content: Str?) {
-  if content is some(text) { @files[name] = text } else { @files.swap_remove(name) }
 }
 
 fn content_of(value: Value) -> Str? {
   if value is :absent { none } else { value.name }
 }
 
+fn Project.own(self, task: Task) -> List<Past> { @past.filter(past => past.task == task) }
+
 fn Project.uncopied(self, past: Past) -> List<Change> {
   differences(past.writes, @files)
-    .filter(change => change.recorded is some(wanted) and not @copies.has(wanted))
+    .filter(change => change.recorded is some(wanted) and not @copies.has((change.name, wanted)))
+}
+
+fn Project.fitting(self, task: Task, recipe: Recipe) -> List<Past> {
+  @own(task).filter(past => past.recipe == recipe and differences(past.reads, @files).is_empty())
+}
+
+// The past run that saves the task from running.
+fn Project.usable(self, task: Task, recipe: Recipe) -> Past? {
+  fitting = @fitting(task, recipe)
+  if fitting.first_where(past => differences(past.writes, @files).is_empty()) is some(past) {
+    return past
+  }
+
+  fitting.first_where(past => @uncopied(past).is_empty())
 }
 
 fn Project.expected(self, task: Task, recipe: Recipe) -> Decision {
-  own = @past.filter(past => past.task == task)
-  fitting = own.filter(past => past.recipe == recipe and differences(past.reads, @files).is_empty())
-  if fitting.any(past => differences(past.writes, @files).is_empty()) { return :skip }
-  if fitting.first_where(past => @uncopied(past).is_empty()) is some(past) {
-    return :restore(differences(past.writes, @files))
+  if @usable(task, recipe) is some(past) {
+    changes = differences(past.writes, @files)
+    return if changes.is_empty() { :skip } else { :restore(changes) }
   }
 
   var reasons = List<Reason>()
-  if own.first() is some(latest) {
+  if @own(task).first() is some(latest) {
     if latest.recipe != recipe { reasons.push(:recipe_changed) }
     for change in differences(latest.reads, @files) { reasons.push(:input_changed(change)) }
   } else {
     reasons.push(:no_trace)
   }
 
-  if fitting.first() is some(past) {
+  if @fitting(task, recipe).first() is some(past) {
     for change in @uncopied(past) { reasons.push(:output_lost(change)) }
   }
 
@@ -84,14 +122,17 @@ fn Project.expected(self, task: Task, recipe: Recipe) -> Decision {
 
 fn Project.note_writes(edit self, run: Past) {
   for (name, content) in run.writes {
-    @products.get_or_insert(run.task, []).push(name)
-    @written[name] = content else panic("these tasks remove nothing")
+    if content is not none { @products.get_or_insert(run.task, []).push(name) }
+    rewrote_a_persons =
+      run.reads.any(fact => fact.0 == name and fact.1 is not none and fact.1 != @written.get(name))
+    if content is none or not rewrote_a_persons { set(edit @written, name, content) }
   }
 }
 
 fn Project.note_use(edit self, run: Past) {
   others = @past.filter(past => past.task != run.task)
-  older = @past.filter(past => past.task == run.task and past != run)
+  older = @own(run.task)
+    .filter(past => past.recipe != run.recipe or Set.of(past.reads) != Set.of(run.reads))
   @past = [run]
   @past.extend(older.first_items(max_traces - 1))
   @past.extend(others)
@@ -102,57 +143,80 @@ fn Project.note_use(edit self, run: Past) {
 
 fn Project.build(edit self, task: Task, recipe: Recipe, mishap: Mishap) {
   expected = @expected(task, recipe)
-  fresh = fresh_run(task, recipe, @files)
-  expect @record.preview(task.name, recipe.name, it => @files.get(it), (_, it) => @copies.has(it))
-    == expected
-  expect @record.decide(task.name, recipe.name, it => @files.get(it), (_, it) => @copies.has(it))
-    == expected
+  fresh = after_fresh_run(task, recipe, @files)
+  expect @record.preview(
+    task.name,
+    recipe.name,
+    it => @files.get(it),
+    (name, it) => @copies.has((name, it)),
+  ) == expected
+  expect @record.decide(
+    task.name,
+    recipe.name,
+    it => @files.get(it),
+    (name, it) => @copies.has((name, it)),
+  ) == expected
 
-  match expected {
-    :skip => @answers.increment("skip")
-    :restore(changes) => {
-      @answers.increment("restore")
-      for change in changes { @set(change.name, change.recorded) }
-    }
-    :run(reasons) => return @run(fresh, reasons, mishap)
+  if @fitting(task, recipe).size > 1 { @answers.increment("several apply") }
+  if expected is :run(reasons) { return @run(task, recipe, reasons, mishap) }
+  @note_use(@usable(task, recipe) else panic("the task needn't run"))
+  if expected is :restore(changes) {
+    @answers.increment("restore")
+    for change in changes { set(edit @files, change.name, change.recorded) }
+  } else {
+    @answers.increment("skip")
   }
 
-  // Saving the work must never leave a stale output.
-  expect differences(fresh.writes, @files).is_empty()
-  @note_use(fresh)
+  // Saving the work must never leave a stale output, if the task reports all that it reads.
+  if recipe is not :careless { expect @files == fresh }
 }
 
-fn Project.run(edit self, fresh: Past, reasons: List<Reason>, mishap: Mishap) {
-  var run = @record.start(fresh.task.name, fresh.recipe.name, reasons)
-  expect @record.why_last_ran(fresh.task.name) == reasons
-  for (name, content) in fresh.reads { run.read(name, content) }
-  if mishap is :edited_midway(file, value) { @set(file.name, content_of(value)) }
-  for (name, content) in fresh.writes {
-    @set(name, content)
-    if content is some(text) { @copies.add(text) }
-    run.wrote(name, content)
+fn Project.run(edit self, task: Task, recipe: Recipe, reasons: List<Reason>, mishap: Mishap) {
+  var run = @record.start(task.name, recipe.name, reasons), job = Job.new(task, recipe, @files)
+  @last_reasons[task] = reasons
+  @setbacks[task] = :last_run(:unfinished)
+  while @advance(edit job, edit run) {
+    if mishap is :edited_midway(progress, file, value) and progress == job.reports.size {
+      set(edit @files, file.name, content_of(value))
+    }
   }
 
-  if mishap is :crash {
-    @setbacks[fresh.task] = :last_run(:unfinished)
-    return @restart()
+  if mishap is :crash { return @restart() }
+  if mishap is :failure { @abandon(job, take run) } else { @finish(job, take run) }
+}
+
+fn Project.advance(edit self, edit job: Job, edit run: Run) -> Bool {
+  report = job.advance(edit @files) else return false
+  if report.is_write {
+    if report.content is some(text) { @copies.add((report.name, text)) }
+    run.wrote(report.name, report.content)
+  } else {
+    run.read(report.name, report.content)
   }
 
-  @note_writes(fresh)
-  if mishap is :failure {
-    @setbacks[fresh.task] = :last_run(:failed)
-    return @record.abandon(take run)
-  }
+  true
+}
 
-  changed = differences(fresh.reads, @files)
+fn Project.abandon(edit self, job: Job, take run: Run) {
+  @record.abandon(take run)
+  @note_writes(past_of(job))
+  @setbacks[job.task] = :last_run(:failed)
+}
+
+fn Project.finish(edit self, job: Job, take run: Run) {
+  past = past_of(job)
+  contradicted = contradictions(job.reports)
+  changed = contradicted
+    + differences(past.reads, @files).filter(it => contradicted.all(other => other.name != it.name))
   outcome = @record.finish(take run, name => @files.get(name))
   if changed.is_empty() {
     expect outcome == :recorded
-    @note_use(fresh)
+    @note_use(past)
   } else {
     expect outcome == :discarded(changed)
-    @answers.increment("discarded")
-    @setbacks[fresh.task] = :last_run(:inputs_changed(changed))
+    @answers.increment(if contradicted.is_empty() { "discarded" } else { "contradicted" })
+    @note_writes(past)
+    @setbacks[job.task] = :last_run(:inputs_changed(changed))
   }
 }
 
@@ -167,20 +231,39 @@ fn Project.clean(edit self, retired: Task?) {
   left = @written.keys().filter(name => not products.has(name)).sorted()
   expect found.untouched == left.filter(name => @files[name] == @written[name])
   expect found.edited == left.filter(name => @files[name] != @written[name])
+
+  // No task makes a source, though `tidy` rewrites them.
+  expect (found.untouched + found.edited).all(name => name is not "a" | "b" | "c")
   for name in found.untouched {
     @answers.increment("leftover")
-    @set(name, none)
+    set(edit @files, name, none)
+  }
+}
+
+// Facts are lists, so this compares their order too.
+fn Project.expect_same_memory(self) {
+  for task in Task.all {
+    expect @record.why_last_ran(task.name) == @last_reasons.get(task)
+    expect @record.traces(task.name).map(trace => Past {
+      task,
+      recipe: Recipe.from_name(trace.recipe) else panic("it's one of ours"),
+      reads: trace.inputs.into_list(),
+      writes: trace.outputs.into_list(),
+    }) == @own(task)
   }
 }
 
 fn Project.take_step(edit self, step: Step) {
   match step {
-    :change(file, value) => @set(file.name, content_of(value))
+    :change(file, value) => set(edit @files, file.name, content_of(value))
     :build(task, recipe, mishap) => @build(task, recipe, mishap)
+    :force(task, recipe, mishap) => @run(task, recipe, [:forced], mishap)
     :lose_copies => @copies.clear()
     :restart => @restart()
     :clean(retired) => @clean(retired)
   }
+
+  @expect_same_memory()
 }
 
 test "the record agrees with a plain model" (steps: List<Step>) {
@@ -190,24 +273,32 @@ test "the record agrees with a plain model" (steps: List<Step>) {
 
 // Generated lists are short and full of mishaps, so they seldom get back to an old trace.
 test "it still agrees over a long and mostly calm life" {
-  var project = Project { record: Record.new(max_traces) }, rng = random.new(1)
-  for _ in 0..10_000 {
+  var project = Project { record: Record.new(max_traces) }
+  var rng = random.new(1)
+  var usual = Recipe.plain
+  for _ in 0..30_000 {
     file = File.all[rng.below(File.all.size)]
     value = Value.all[rng.below(Value.all.size)]
     task = Task.all[rng.below(Task.all.size)]
+    recipe = Recipe.all[rng.below(Recipe.all.size)]
+    if rng.below(50) == 0 { usual = recipe }
     project.take_step(match rng.below(40) {
       0 => :lose_copies
       1 => :restart
       2 => :clean(task)
       3 => :clean(none)
-      4 => :build(task, :plain, :failure)
-      5 => :build(task, :plain, :crash)
-      6..=9 => :build(task, :plain, :edited_midway(file, value))
-      10..=12 => :build(task, :fancy, :no_mishap)
+      4 => :build(task, usual, :failure)
+      5 => :build(task, usual, :crash)
+      6..=8 => :build(task, usual, :edited_midway(1 + rng.below(9), file, value))
+      9 => :force(task, usual, :edited_midway(1 + rng.below(9), file, value))
+      10..=12 => :build(task, recipe, :no_mishap)
       13..=24 => :change(file, value)
-      else => :build(task, :plain, :no_mishap)
+      25..=26 => :force(task, usual, :no_mishap)
+      else => :build(task, usual, :no_mishap)
     })
   }
 
-  for answer in ["skip", "restore", "discarded", "leftover"] { expect project.answers[answer] > 50 }
+  for answer in ["skip", "restore", "several apply", "discarded", "contradicted", "leftover"] {
+    expect project.answers[answer] > 50
+  }
 }
