@@ -17,6 +17,7 @@
 ## Other rules that a user would notice
 - A skip by any trace is preferred to a restore. Among equals, the trace that was used most recently wins.
 - A rerun's reasons are every difference in recipe and inputs from the trace that was used most recently, then the outputs that stopped a restore, and then how the last run ended if it left no trace. That ending is no longer mentioned once the task is skipped, restored or recorded.
+- If runs of one task overlap, its "last run" is the one that started or ended most recently.
 - A restore overwrites an output that a person has edited, as a rerun would.
 - A new trace replaces an older one with the same recipe and inputs. A failed, discarded or unfinished run leaves the older traces usable.
 - What a run reads after writing it isn't an input. If it reads back differently, the run is discarded.

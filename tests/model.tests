@@ -11,10 +11,16 @@ type Value = absent | p | q
 type Progress = Int where 1 <= it <= 9
 type Mishap = no_mishap | edited_midway(Progress, File, Value) | failure | crash
 
+// `begin` leaves a run open while other steps go on, and a slot picks one of the open runs.
+type Slot = Int where 0 <= it <= 2
+
 type Step =
   | change(File, Value)
   | build(Task, Recipe, Mishap)
   | force(Task, Recipe, Mishap)
+  | begin(Task, Recipe)
+  | resume(Slot)
+  | give_up(Slot)
   | lose_copies
   | restart
   | clean(Task?)
@@ -60,10 +66,13 @@ fn differences(facts: Facts, files: Files) -> List<Change> {
 
 const max_traces = 3
 
+type OpenRun { reasons: List<Reason>, job: Job, run: Run }
+
 type Project {
   record: Record,
   files: Files = Map(),
   copies: Set<(Text, Text)> = Set(),
+  open: List<OpenRun> = [],
   // The rest is the model. The run that was used most recently comes first.
   past: List<Past> = [],
   setbacks: Map<Task, Reason> = Map(),
@@ -171,39 +180,60 @@ fn Project.build(edit self, task: Task, recipe: Recipe, mishap: Mishap) {
   if recipe is not :careless { expect @files == fresh }
 }
 
-fn Project.run(edit self, task: Task, recipe: Recipe, reasons: List<Reason>, mishap: Mishap) {
-  var run = @record.start(task.name, recipe.name, reasons), job = Job.new(task, recipe, @files)
+fn Project.start(edit self, task: Task, recipe: Recipe, reasons: List<Reason>) -> OpenRun {
   @last_reasons[task] = reasons
   @setbacks[task] = :last_run(:unfinished)
-  while @advance(edit job, edit run) {
-    if mishap is :edited_midway(progress, file, value) and progress == job.reports.size {
+  OpenRun {
+    reasons,
+    job: Job.new(task, recipe, @files),
+    run: @record.start(task.name, recipe.name, reasons),
+  }
+}
+
+fn Project.run(edit self, task: Task, recipe: Recipe, reasons: List<Reason>, mishap: Mishap) {
+  var open = @start(task, recipe, reasons)
+  while @advance(edit open) {
+    if mishap is :edited_midway(progress, file, value) and progress == open.job.reports.size {
       set(edit @files, file.name, content_of(value))
     }
   }
 
   if mishap is :crash { return @restart() }
-  if mishap is :failure { @abandon(job, take run) } else { @finish(job, take run) }
+  if mishap is :failure { @abandon(take open) } else { @finish(take open) }
 }
 
-fn Project.advance(edit self, edit job: Job, edit run: Run) -> Bool {
-  report = job.advance(edit @files) else return false
+// Lets an open run do one more thing, or finishes it if it's done.
+fn Project.resume(edit self, slot: Slot) {
+  if slot >= @open.size { return }
+  var open = @open.remove(slot)
+  if @advance(edit open) { return @open.insert(slot, take open) }
+  if @open.any(other => other.job.task == open.job.task) { @answers.increment("overlapped") }
+  @finish(take open)
+}
+
+fn Project.advance(edit self, edit open: OpenRun) -> Bool {
+  report = open.job.advance(edit @files) else return false
   if report.is_write {
     if report.content is some(text) { @copies.add((report.name, text)) }
-    run.wrote(report.name, report.content)
+    open.run.wrote(report.name, report.content)
   } else {
-    run.read(report.name, report.content)
+    open.run.read(report.name, report.content)
   }
 
   true
 }
 
-fn Project.abandon(edit self, job: Job, take run: Run) {
+fn Project.abandon(edit self, take open: OpenRun) {
+  OpenRun { reasons, job, run } = take open
   @record.abandon(take run)
+  @last_reasons[job.task] = reasons
   @note_writes(past_of(job))
   @setbacks[job.task] = :last_run(:failed)
 }
 
-fn Project.finish(edit self, job: Job, take run: Run) {
+fn Project.finish(edit self, take open: OpenRun) {
+  OpenRun { reasons, job, run } = take open
+  @last_reasons[job.task] = reasons
   past = past_of(job)
   contradicted = contradictions(job.reports)
   changed = contradicted
@@ -220,7 +250,10 @@ fn Project.finish(edit self, job: Job, take run: Run) {
   }
 }
 
-fn Project.restart(edit self) { @record = Record.from_bytes(@record.to_bytes()) }
+fn Project.restart(edit self) {
+  @open.clear()
+  @record = Record.from_bytes(@record.to_bytes())
+}
 
 fn Project.clean(edit self, retired: Task?) {
   tasks = Task.all.filter(task => task != retired)
@@ -258,6 +291,16 @@ fn Project.take_step(edit self, step: Step) {
     :change(file, value) => set(edit @files, file.name, content_of(value))
     :build(task, recipe, mishap) => @build(task, recipe, mishap)
     :force(task, recipe, mishap) => @run(task, recipe, [:forced], mishap)
+    :begin(task, recipe) => {
+      reasons: List<Reason> = if @expected(task, recipe) is :run(why) { why } else { [:forced] }
+      open = @start(task, recipe, reasons)
+      @open.push(take open)
+    }
+    :resume(slot) => @resume(slot)
+    :give_up(slot) => if slot < @open.size {
+      open = @open.remove(slot)
+      @abandon(take open)
+    }
     :lose_copies => @copies.clear()
     :restart => @restart()
     :clean(retired) => @clean(retired)
@@ -271,34 +314,57 @@ test "the record agrees with a plain model" (steps: List<Step>) {
   for step in steps { project.take_step(step) }
 }
 
+fn pick<T: Copy>(edit rng: random.Rng, choices: [T]) -> T { choices[rng.below(choices.size)] }
+
+fn calm_step(edit rng: random.Rng, usual: Recipe) -> Step {
+  file = pick(edit rng, File.all)
+  value = pick(edit rng, Value.all)
+  task = pick(edit rng, Task.all)
+  match rng.below(40) {
+    0 => :lose_copies
+    1 => :restart
+    2 => :clean(task)
+    3 => :clean(none)
+    4 => :build(task, usual, :failure)
+    5 => :build(task, usual, :crash)
+    6..=8 => :build(task, usual, :edited_midway(1 + rng.below(9), file, value))
+    9 => :force(task, usual, :edited_midway(1 + rng.below(9), file, value))
+    10..=12 => :build(task, pick(edit rng, Recipe.all), :no_mishap)
+    13..=24 => :change(file, value)
+    25..=26 => :force(task, usual, :no_mishap)
+    else => :build(task, usual, :no_mishap)
+  }
+}
+
+// Expects that the life met each of these often, so that it tested them.
+fn Project.expect_many(self, answers: [Str]) {
+  for answer in answers { expect @answers[answer] > 50 }
+}
+
 // Generated lists are short and full of mishaps, so they seldom get back to an old trace.
 test "it still agrees over a long and mostly calm life" {
   var project = Project { record: Record.new(max_traces) }
   var rng = random.new(1)
   var usual = Recipe.plain
   for _ in 0..30_000 {
-    file = File.all[rng.below(File.all.size)]
-    value = Value.all[rng.below(Value.all.size)]
-    task = Task.all[rng.below(Task.all.size)]
-    recipe = Recipe.all[rng.below(Recipe.all.size)]
-    if rng.below(50) == 0 { usual = recipe }
+    if rng.below(50) == 0 { usual = pick(edit rng, Recipe.all) }
+    project.take_step(calm_step(edit rng, usual))
+  }
+
+  project.expect_many(["skip", "restore", "several apply", "discarded", "contradicted", "leftover"])
+}
+
+test "it still agrees while several runs take turns" {
+  var project = Project { record: Record.new(max_traces) }, rng = random.new(2)
+  for _ in 0..30_000 {
+    recipe = pick(edit rng, Recipe.all)
     project.take_step(match rng.below(40) {
-      0 => :lose_copies
-      1 => :restart
-      2 => :clean(task)
-      3 => :clean(none)
-      4 => :build(task, usual, :failure)
-      5 => :build(task, usual, :crash)
-      6..=8 => :build(task, usual, :edited_midway(1 + rng.below(9), file, value))
-      9 => :force(task, usual, :edited_midway(1 + rng.below(9), file, value))
-      10..=12 => :build(task, recipe, :no_mishap)
-      13..=24 => :change(file, value)
-      25..=26 => :force(task, usual, :no_mishap)
-      else => :build(task, usual, :no_mishap)
+      0 => :give_up(rng.below(3))
+      1..=6 if project.open.size < 3 => :begin(pick(edit rng, Task.all), recipe)
+      7..=14 => calm_step(edit rng, recipe)
+      else => :resume(rng.below(3))
     })
   }
 
-  for answer in ["skip", "restore", "several apply", "discarded", "contradicted", "leftover"] {
-    expect project.answers[answer] > 50
-  }
+  project.expect_many(["skip", "restore", "discarded", "contradicted", "overlapped"])
 }
