@@ -14,6 +14,9 @@ type Mishap = no_mishap | edited_midway(Progress, File, Value) | failure | crash
 // `begin` leaves a run open while other steps go on, and a slot picks one of the open runs.
 type Slot = Int where 0 <= it <= 2
 
+type Limit = Int where 1 <= it <= 5
+type Trouble = no_trouble | unreadable(File) | unreadable_copy(File)
+
 type Step =
   | change(File, Value)
   | build(Task, Recipe, Mishap)
@@ -24,6 +27,10 @@ type Step =
   | lose_copies
   | restart
   | clean(Task?)
+  | forget(Task)
+  | disown(File)
+  | set_limit(Limit)
+  | set_trouble(Trouble)
 
 type Facts = List<(Text, Text?)>
 data Past { task: Task, recipe: Recipe, reads: Facts, writes: Facts }
@@ -64,7 +71,19 @@ fn differences(facts: Facts, files: Files) -> List<Change> {
     .filter(change => change.recorded != change.found)
 }
 
-const max_traces = 3
+const first_limit = 3
+
+type Unreadable {}
+
+fn look(files: Files, trouble: Trouble, name: Str) -> Text? {
+  if trouble is :unreadable(file) and file.name == name { fail Unreadable {} }
+  files.get(name)
+}
+
+fn has_copy(copies: Set<(Text, Text)>, trouble: Trouble, name: Str, fingerprint: Str) -> Bool {
+  if trouble is :unreadable_copy(file) and file.name == name { fail Unreadable {} }
+  copies.has((name, fingerprint))
+}
 
 type OpenRun { reasons: List<Reason>, job: Job, run: Run }
 
@@ -73,7 +92,9 @@ type Project {
   files: Files = Map(),
   copies: Set<(Text, Text)> = Set(),
   open: List<OpenRun> = [],
+  trouble: Trouble = :no_trouble,
   // The rest is the model. The run that was used most recently comes first.
+  limit: Limit = first_limit,
   past: List<Past> = [],
   setbacks: Map<Task, Reason> = Map(),
   last_reasons: Map<Task, List<Reason>> = Map(),
@@ -143,29 +164,64 @@ fn Project.note_use(edit self, run: Past) {
   older = @own(run.task)
     .filter(past => past.recipe != run.recipe or Set.of(past.reads) != Set.of(run.reads))
   @past = [run]
-  @past.extend(older.first_items(max_traces - 1))
+  @past.extend(older.first_items(@limit - 1))
   @past.extend(others)
   @setbacks.swap_remove(run.task)
   @products.swap_remove(run.task)
   @note_writes(run)
 }
 
+// Returns none if the decision failed. It has to fail just when something that it asked did.
+fn Project.decide(edit self, task: Task, recipe: Recipe) -> Decision? {
+  before = @record.to_bytes()
+  previewed: Decision? = @record.preview(
+    task.name,
+    recipe.name,
+    name => look(@files, @trouble, name),
+    (name, it) => has_copy(@copies, @trouble, name, it),
+  ) catch _ {
+    none
+  }
+
+  var looked = List<Text>(), checked = List<Text>()
+  decided: Decision? = @record.decide(
+    task.name,
+    recipe.name,
+    name => {
+      looked.push(name)
+      look(@files, @trouble, name)
+    },
+    (name, it) => {
+      checked.push(name)
+      has_copy(@copies, @trouble, name, it)
+    },
+  ) catch _ {
+    none
+  }
+
+  expect previewed == decided
+  expect (decided is none) == match @trouble {
+    :no_trouble => false
+    :unreadable(file) => looked.has(file.name)
+    :unreadable_copy(file) => checked.has(file.name)
+  }
+
+  if decided is none { expect @record.to_bytes() == before }
+
+  // It only looks at what the task's own runs read or wrote, and at each name once.
+  known = @own(task).flat_map(past => past.reads + past.writes).map(fact => fact.0)
+  expect looked.all(name => known.has(name)) and Set.of(looked).size == looked.size
+  decided
+}
+
 fn Project.build(edit self, task: Task, recipe: Recipe, mishap: Mishap) {
   expected = @expected(task, recipe)
   fresh = after_fresh_run(task, recipe, @files)
-  expect @record.preview(
-    task.name,
-    recipe.name,
-    it => @files.get(it),
-    (name, it) => @copies.has((name, it)),
-  ) == expected
-  expect @record.decide(
-    task.name,
-    recipe.name,
-    it => @files.get(it),
-    (name, it) => @copies.has((name, it)),
-  ) == expected
+  decided = @decide(task, recipe) else return @answers.increment(
+    if @trouble is :unreadable(_) { "look failed" } else { "has_copy failed" }
+  )
 
+  expect decided == expected
   if @fitting(task, recipe).size > 1 { @answers.increment("several apply") }
   if expected is :run(reasons) { return @run(task, recipe, reasons, mishap) }
   @note_use(@usable(task, recipe) else panic("the task needn't run"))
@@ -238,7 +294,15 @@ fn Project.finish(edit self, take open: OpenRun) {
   contradicted = contradictions(job.reports)
   changed = contradicted
     + differences(past.reads, @files).filter(it => contradicted.all(other => other.name != it.name))
-  outcome = @record.finish(take run, name => @files.get(name))
+  if @trouble is :unreadable(file) and past.reads.any(fact => fact.0 == file.name) {
+    expect @record.finish(take run, name => look(@files, @trouble, name)) fails Unreadable {}
+    @answers.increment("finish failed")
+    @note_writes(past)
+    @setbacks[job.task] = :last_run(:unfinished)
+    return
+  }
+
+  outcome = @record.finish(take run, name => look(@files, @trouble, name))
   if changed.is_empty() {
     expect outcome == :recorded
     @note_use(past)
@@ -256,10 +320,14 @@ fn Project.restart(edit self) {
 }
 
 fn Project.clean(edit self, retired: Task?) {
-  tasks = Task.all.filter(task => task != retired)
-  found = @record.leftovers(tasks.map(task => "{task.name}"), name => @files.get(name))
-
+  tasks = Task.all.filter(task => task != retired).map(task => "{task.name}")
   products = @products.filter((task, _) => task != retired).values().flat_map(names => names)
+  if @trouble is :unreadable(file) and @written.has(file.name) and not products.has(file.name) {
+    expect @record.leftovers(tasks, name => look(@files, @trouble, name)) fails Unreadable {}
+    return @answers.increment("leftovers failed")
+  }
+
+  found = @record.leftovers(tasks, name => look(@files, @trouble, name))
   @written.retain((name, _) => @files.has(name) or products.has(name))
   left = @written.keys().filter(name => not products.has(name)).sorted()
   expect found.untouched == left.filter(name => @files[name] == @written[name])
@@ -273,8 +341,24 @@ fn Project.clean(edit self, retired: Task?) {
   }
 }
 
+fn Project.forget(edit self, task: Task) {
+  @record.forget(task.name)
+  @past.retain(past => past.task != task)
+  @setbacks.swap_remove(task)
+  @last_reasons.swap_remove(task)
+  @products.swap_remove(task)
+}
+
+fn Project.set_limit(edit self, limit: Limit) {
+  @record.set_max_traces(limit)
+  @limit = limit
+  @past = Task.all.flat_map(task => copy @own(task).first_items(limit))
+}
+
 // Facts are lists, so this compares their order too.
 fn Project.expect_same_memory(self) {
+  expect @record.max_traces == @limit
+  expect @record.tasks() == @last_reasons.keys().map(task => "{task.name}").sorted()
   for task in Task.all {
     expect @record.why_last_ran(task.name) == @last_reasons.get(task)
     expect @record.traces(task.name).map(trace => Past {
@@ -304,13 +388,20 @@ fn Project.take_step(edit self, step: Step) {
     :lose_copies => @copies.clear()
     :restart => @restart()
     :clean(retired) => @clean(retired)
+    :forget(task) => @forget(task)
+    :disown(file) => {
+      @record.disown(file.name)
+      @written.swap_remove(file.name)
+    }
+    :set_limit(limit) => @set_limit(limit)
+    :set_trouble(trouble) => @trouble = trouble
   }
 
   @expect_same_memory()
 }
 
 test "the record agrees with a plain model" (steps: List<Step>) {
-  var project = Project { record: Record.new(max_traces) }
+  var project = Project { record: Record.new(first_limit) }
   for step in steps { project.take_step(step) }
 }
 
@@ -343,7 +434,7 @@ fn Project.expect_many(self, answers: [Str]) {
 
 // Generated lists are short and full of mishaps, so they seldom get back to an old trace.
 test "it still agrees over a long and mostly calm life" {
-  var project = Project { record: Record.new(max_traces) }
+  var project = Project { record: Record.new(first_limit) }
   var rng = random.new(1)
   var usual = Recipe.plain
   for _ in 0..30_000 {
@@ -355,7 +446,7 @@ test "it still agrees over a long and mostly calm life" {
 }
 
 test "it still agrees while several runs take turns" {
-  var project = Project { record: Record.new(max_traces) }, rng = random.new(2)
+  var project = Project { record: Record.new(first_limit) }, rng = random.new(2)
   for _ in 0..30_000 {
     recipe = pick(edit rng, Recipe.all)
     project.take_step(match rng.below(40) {
@@ -367,4 +458,28 @@ test "it still agrees while several runs take turns" {
   }
 
   project.expect_many(["skip", "restore", "discarded", "contradicted", "overlapped"])
+}
+
+test "it still agrees when its caller trims it, and often can't answer it" {
+  var project = Project { record: Record.new(first_limit) }
+  var rng = random.new(3)
+  var usual = Recipe.plain
+  for _ in 0..30_000 {
+    if rng.below(50) == 0 { usual = pick(edit rng, Recipe.all) }
+    file = pick(edit rng, File.all)
+    project.take_step(match rng.below(60) {
+      0 => :forget(pick(edit rng, Task.all))
+      1 => :disown(file)
+      2 => :set_limit(1 + rng.below(5))
+      3..=4 => :set_trouble(:unreadable(file))
+      5..=6 => :set_trouble(:unreadable_copy(file))
+      7 => :set_trouble(:no_trouble)
+      8..=9 => :begin(pick(edit rng, Task.all), usual)
+      10..=19 => :resume(0)
+      else => calm_step(edit rng, usual)
+    })
+  }
+
+  project.expect_many(["skip", "restore", "leftover", "look failed", "has_copy failed"])
+  project.expect_many(["finish failed", "leftovers failed"])
 }
