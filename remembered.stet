@@ -219,9 +219,14 @@ pub fn Record.decide<E>(
       }
   }
 
+  // It's the most recent one that would do, and the others keep their order.
   claim if succeeds and result is not :run(_) {
     @setback(task) is none and any at in 0..past.size {
       identical(@traces(task), [past[at]] + past[..at] + past[at + 1..])
+        and every newer in past[..at] {
+          not is_up_to_date(newer, recipe, look)
+            and (result is :skip or not is_restorable(newer, recipe, look, has_copy))
+        }
     }
   }
 
@@ -382,7 +387,6 @@ pub fn Record.leftovers<E>(
   }
 
   claim if fails { identical(self, old self) }
-
   claim identical(self, Record { ..old self, written: @written })
 
   sweep(edit @written, @produced_by(tasks), look)

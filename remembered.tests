@@ -342,6 +342,7 @@ test "a record that's cut short, added to or has any bit wrong is refused" {
 }
 
 expect Record.from_bytes(checksum.wrap("something else")) fails :incompatible
+expect "{LoadError.incompatible}" == "the record of task results is from an incompatible version"
 
 // Users keep their records when they upgrade the package, so these bytes must always load.
 test "a record that the first version saved still loads" {
