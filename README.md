@@ -85,16 +85,39 @@ fn main() {
 - Save the record even if every task was skipped, since a skip can change which outputs are left over. To have a killed run explained as unfinished, save it after `start` too.
 
 ## What's proved
-The proofs suppose that `look` gives each name one answer, or fails, throughout a call. Using real files for it is only tested.
-- A task is skipped exactly when its recipe, inputs and outputs all match one recorded trace.
-- A trace that found something absent is never used while that thing is there.
-- A restore lists exactly the outputs that differ from one trace whose recipe and inputs match.
-- An answer to run has at least one reason. Each difference that it names from a trace is real.
-- A run is never recorded if two reports about one of its inputs disagree, or an input differs at `finish`. Starting, abandoning or discarding a run changes no trace, and a recorded trace holds the run's recipe, inputs and outputs.
-- Nothing that a listed task left in place, in the trace that it used most recently, is called a leftover. An `untouched` one has the fingerprint that the record last noted for it.
-- A record that's exported and loaded equals the original.
+**Deciding**
+- A task is skipped exactly when its recipe, inputs and outputs all match one recorded trace. A trace that found something absent is never used while that thing is there.
+- Otherwise it's restored exactly when some trace's recipe and inputs match, and `has_copy` says yes to each of its outputs that needs a copy. The restore lists that trace's differing outputs, and no others. Of several traces that would do, `decide` uses the most recent.
+- An answer to run has at least one reason, and each is true. None is left out: a changed recipe or input since the latest trace, an output with no copy in the most recent trace that applies, or a last run that left no trace.
+- If `decide` fails or says to run, it changes nothing.
+
+**Recording**
+- A run is recorded exactly when none of its reports contradicts an earlier one, and no input differs at `finish`. So one that nothing disturbs is recorded, and its task is then skipped.
+- Only `finish` makes a trace, which holds the run's recipe, inputs and outputs. Deciding, running or forgetting one task never changes another's traces.
+- A trace is dropped only when a run with the same recipe and inputs replaces it, when it's the least recently used and over the limit, or when its task is forgotten.
+
+**Leftovers**
+- A name is listed only if a run reported writing it. What a listed task produces never is, whether that's in the trace that it used most recently, or was written since by a run that failed or was discarded.
+- Every other output that's still there is listed, unless it has been disowned, removed by a task or found gone since it was last produced, or the task only rewrote what someone else had made. It's `untouched` exactly when it has the fingerprint that the record last noted for it.
+
+**Restarting**
+- A record that's exported and loaded is the same as the original, with everything in the same order.
+- Nothing loads unless it has the header, and the right CRC-32 of all that follows.
+
+**Where the proofs stop.** They suppose that `look` and `has_copy` change nothing, and give each question one answer, or fail, throughout a call. They take your reports as true, and suppose that you carry out each restore. They're about calls that return, so they don't rule out a panic or running out of memory. A loaded record is trusted to be one that the package exported, since a checksum doesn't stop forgery.
 
 ## What's only tested
-These are compared with a plain model through random edits, failures and restarts, or have example tests: choosing between a restore and a run by `has_copy`, that the reasons are complete and report the last run's ending, which traces are kept, noting what tasks wrote and finding every leftover, and refusing a damaged record.
+tests/model.tests compares the package with a plain model, through edits, failures, restarts, overlapping runs and every call above. Its tasks remove, share and rewrite files, and its `look` and `has_copy` sometimes fail. It and the example tests are all that check these:
+- A skip or a restore leaves the files as a fresh run would.
+- The order of reasons, changes and leftovers, and that none is listed twice.
+- `decide` looks at each name at most once, and a failure of `look` or `has_copy` is never ignored.
+- `preview` picks the same trace as `decide`, when several could be restored.
+- A discarded run names every input that changed.
+- `traces` and `why_last_ran` report what's stored, which the claims rely on, and `tasks` lists every task.
+- The default of 8 traces, and the words of `explain`.
+- The checksum notices a record that's cut short, added to or has a bit wrong, and the first version's records still load.
+- The demo, on a simulated disk.
+
+Loading checks at run time that each task is down as producing the outputs of its latest trace, and refuses the record as `:incompatible` if not.
 
 The record is held in memory and exported whole. In test/large.stet, 10,000 tasks with 8 traces of 20 inputs export to 177 MB, which loads in about a second. Skipping them all takes under 0.1 s, apart from the cost of real fingerprints.
