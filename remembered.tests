@@ -226,6 +226,27 @@ test "a source that a task only rewrote is never left over" {
   expect record.left([], "source=tidy") == ""
 }
 
+test "a source that appeared midway, and that the task then rewrote, is never left over" {
+  var record = Record.new()
+  var run = record.run_of("format", "source", "")
+  run.read("source", "messy")
+  run.wrote("source", "tidy")
+  expect record.finish(take run, _ => "tidy") is :discarded(_)
+  record.ran("format", "source=tidy", "")
+  expect record.left(["format"], "source=tidy") == ""
+}
+
+test "an output that a person edited midway, and that the task then rewrote, counts as edited" {
+  var record = Record.new()
+  record.ran("generate", "", "x=X")
+  var run = record.start("format", "r")
+  if each(true, false) { run.read("x", "X") } else { run.wrote("x", "draft") }
+  run.read("x", "mine")
+  run.wrote("x", "tidy")
+  record.abandon(take run)
+  expect record.left([], "x=tidy") == "x*"
+}
+
 test "an output that its task looked for before making it can be left over" {
   var record = Record.new()
   run = record.run_of("t", "x", "x=X")
