@@ -46,6 +46,14 @@ pub fn finish_in(world: World, edit record: Record, take run: Run) -> Outcome {
   record.finish(take run, name => world.look(name))
 }
 
+fn end_in(world: World, edit record: Record, take run: Run, is_abandoned: Bool) {
+  if is_abandoned {
+    record.abandon(take run)
+  } else {
+    _ = finish_in(world, edit record, take run) catch _ {}
+  }
+}
+
 pub fn leftovers_in(world: World, edit record: Record, tasks: [Text]) -> Leftovers {
   record.leftovers(tasks, name => world.look(name))
 }
@@ -163,11 +171,40 @@ pub fn leftovers_after_writing(
   }
 
   run.wrote(name, fingerprint)
-  if is_abandoned {
-    record.abandon(take run)
-  } else {
-    _ = finish_in(world, edit record, take run) catch _ {}
+  end_in(world, edit record, take run, is_abandoned)
+  leftovers_in(world, edit record, tasks)
+}
+
+// Says that a task had given a name this fingerprint, in an earlier run or in one of these reports.
+spec fn was_made(record: Record, reports: [Report], name: Str, fingerprint: Str?) -> Bool {
+  record.last_written(name) == fingerprint or any report in reports {
+    report.is_write and report.name == name and report.fingerprint == fingerprint
+  }
+}
+
+// The other harm that rule 6 guards against: at any point, a run reads something that no task made,
+// and what it turns that into is offered for removal as a task's own work.
+pub fn leftovers_after_rewriting(
+  world: World,
+  edit record: Record,
+  task: Str,
+  before: [Report],
+  name: Str,
+  theirs: Str,
+  after: [Report],
+  is_abandoned: Bool,
+  tasks: [Text],
+) -> Leftovers {
+  claim if succeeds
+      and not was_made(old record, before, name, theirs)
+      and result.untouched.has(name) {
+    was_made(old record, before, name, world.present.get(name))
   }
 
+  var run = record.start(task, "recipe")
+  for report in before { pass_on(report, edit run) }
+  run.read(name, theirs)
+  for report in after { pass_on(report, edit run) }
+  end_in(world, edit record, take run, is_abandoned)
   leftovers_in(world, edit record, tasks)
 }

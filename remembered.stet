@@ -127,6 +127,9 @@ spec fn Record.adds_products_of(self, run: Run, earlier: Record) -> Bool {
   }
 }
 
+// The fingerprint that a leftover of this name must have to be `untouched`.
+internal spec fn Record.last_written(self, name: Str) -> Fingerprint? { @written.get(name) }
+
 // Says that a task wrote this name, and that none of `tasks` produces it.
 spec fn Record.is_stray(self, name: Str, tasks: [Text]) -> Bool {
   @written.has(name) and every task in tasks { not @produces(task, name) }
