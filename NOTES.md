@@ -25,7 +25,7 @@
 - `decide` may look at inputs that only past runs read. If `look` fails on one, so does `decide`, until the task is forgotten or that trace is dropped.
 - An empty fingerprint isn't the same as absent.
 - A task produces the outputs of the trace that it used most recently, and whatever its failed or discarded runs have written since. What a run wrote is unknown if it's neither finished nor abandoned.
-- Something that a task read and then rewrote doesn't become a leftover, unless a task had made it. That goes by what the run first read, so a name that it first found absent is its own.
+- Something that a task read and then rewrote doesn't become a leftover, unless a task had made it. A name that it only found absent is its own. If a read shows that someone made or changed a name during the run, nothing that the run writes to it is noted as a task's work.
 - A leftover is listed even if another task still reads it. One that `leftovers` finds to be gone is forgotten, and so is an output that a run or a restore removes, until a task produces it again.
 - Two tasks may write the same name. It's left over only when neither produces it.
 - A task that isn't passed to `leftovers` keeps its traces until it's forgotten. The outputs of a forgotten task are leftovers until it runs again.

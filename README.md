@@ -98,7 +98,8 @@ fn main() {
 
 **Leftovers**
 - A name is listed only if a run reported writing it. What a listed task produces never is, whether that's in the trace that it used most recently, or was written since by a run that failed or was discarded.
-- Every other output that's still there is listed, unless it has been disowned, removed by a task or found gone since it was last produced, or the task only rewrote what someone else had made. It's `untouched` exactly when it has the fingerprint that the record last noted for it.
+- Every other output that's still there is listed, unless it has been disowned, removed by a task or found gone since it was last produced, or the task read something there that someone else had made. It's `untouched` exactly when it has the fingerprint that the record last noted for it.
+- If a run reads a person's work and rewrites it, that doesn't make it an `untouched` leftover, even if the person made it during the run.
 
 **Restarting**
 - A record that's exported and loaded is the same as the original, with everything in the same order.

@@ -202,9 +202,31 @@ pub fn leftovers_after_rewriting(
   }
 
   var run = record.start(task, "recipe")
-  for report in before { pass_on(report, edit run) }
+  for at, report in before {
+    invariant if run.outputs.get(name) is some(written) {
+      any done in before[..at] {
+        done.is_write and done.name == name and done.fingerprint == written
+      }
+    }
+
+    pass_on(report, edit run)
+  }
+
+  spec is_theirs = not was_made(old record, before, name, theirs)
   run.read(name, theirs)
-  for report in after { pass_on(report, edit run) }
+  for report in after {
+    invariant if is_theirs {
+      run.disturbed.has(name) or (run.inputs.has(name) and run.inputs[name] == theirs)
+    }
+
+    pass_on(report, edit run)
+  }
+
   end_in(world, edit record, take run, is_abandoned)
+  prove if is_theirs {
+    record.last_written(name) is none
+      or record.last_written(name) == (old record).last_written(name)
+  }
+
   leftovers_in(world, edit record, tasks)
 }

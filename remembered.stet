@@ -145,7 +145,7 @@ spec fn Record.has_output(self, name: Str) -> Bool {
 
 // Says that what a run wrote has been noted, and that no other name has become an output.
 spec fn Record.notes_outputs_of(self, run: Run, earlier: Record) -> Bool {
-  notes(@written, earlier.written, run.inputs, run.outputs) and every name: Text {
+  notes(@written, earlier.written, run.inputs, run.outputs, run.disturbed) and every name: Text {
     if @has_output(name) { earlier.has_output(name) or leaves(run.outputs, name) }
   }
 }
@@ -213,7 +213,7 @@ pub fn Record.decide<E>(
   claim if succeeds and result is not :run(_) {
     @traces(task).first() is some(used)
       and is_repeated(used, recipe, look)
-      and notes(@written, old @written, used.inputs, used.outputs)
+      and notes(@written, old @written, used.inputs, used.outputs, Set())
       and @produces_just(task, used)
       and if result is :restore(changes) {
         restores(changes, used, look)
@@ -237,7 +237,7 @@ pub fn Record.decide<E>(
   decision = @decision(task, chosen)
   if chosen is :skip(at) | :restore(at, _) {
     edit known = @histories[task]
-    note_outputs(edit @written, known.traces[at].inputs, known.traces[at].outputs)
+    note_outputs(edit @written, known.traces[at].inputs, known.traces[at].outputs, disturbed: Set())
     known.reuse(at)
   }
 
@@ -277,6 +277,7 @@ pub fn Record.start(edit self, task: Str, recipe: Str, reasons: Reasons = [:forc
   claim @setback(task) == :unfinished and @why_last_ran(task) == reasons
   claim result.task == task and result.recipe == recipe and result.reasons == reasons
   claim result.inputs.is_empty() and result.outputs.is_empty() and result.conflicts.is_empty()
+  claim result.disturbed.is_empty()
 
   run = runs.new_run(task, recipe, reasons)
   @note(run, :unfinished)
@@ -350,11 +351,12 @@ fn Record.end(edit self, run: Run, take setback: Setback) {
     and @has_traces_of(old self)
     and @differs_only_in(run.task, old self)
   claim @setback(run.task) == old setback and @why_last_ran(run.task) == run.reasons
-  claim notes(@written, old @written, run.inputs, run.outputs) and @adds_products_of(run, old self)
+  claim notes(@written, old @written, run.inputs, run.outputs, run.disturbed)
+    and @adds_products_of(run, old self)
 
   @note(run, setback)
   @histories[run.task].add_products(run.outputs)
-  note_outputs(edit @written, run.inputs, run.outputs)
+  note_outputs(edit @written, run.inputs, run.outputs, run.disturbed)
 }
 
 // Notes a run that has left no trace, or none so far.

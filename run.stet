@@ -12,14 +12,17 @@ pub unique type Run {
   pub readonly outputs: Contents,
   // The first report for each name that contradicted an earlier one.
   pub readonly conflicts: Map<Text, Change>,
+  // The names under which a read found something that someone else had put there during the run.
+  internal readonly disturbed: Set<Text>,
 }
 
 // This isn't Run.new, so that the package's users can only get a run from a record.
 pub fn new_run(task: Str, recipe: Str, take reasons: Reasons) -> Run {
   claim result.task == task and result.recipe == recipe and result.reasons == old reasons
   claim result.inputs.is_empty() and result.outputs.is_empty() and result.conflicts.is_empty()
+  claim result.disturbed.is_empty()
 
-  Run { task, recipe, reasons, inputs: Map(), outputs: Map(), conflicts: Map() }
+  Run { task, recipe, reasons, inputs: Map(), outputs: Map(), conflicts: Map(), disturbed: Set() }
 }
 
 // Says that no report is taken back: an input keeps what it was first read as, and a conflict
@@ -51,6 +54,8 @@ spec fn Run.notes_conflict(self, earlier: Run, name: Str, known: Contents, found
 // Reports the fingerprint of what the task read, or none if it looked and found nothing. What the
 // run itself wrote earlier isn't an input, but it has to read back as it was written.
 pub fn Run.read(edit self, name: Str, found: Str?) {
+  spec reported = if (old @outputs).has(name) { old @outputs } else { old @inputs }
+
   claim @extends(old self) and identical(@outputs, old @outputs)
   claim if @conflicts.is_empty() {
     if @outputs.has(name) {
@@ -60,12 +65,12 @@ pub fn Run.read(edit self, name: Str, found: Str?) {
     }
   }
 
-  claim @notes_conflict(
-    old self,
-    name,
-    if @outputs.has(name) { @outputs } else { old @inputs },
-    found,
-  )
+  claim @notes_conflict(old self, name, reported, found)
+  claim every other: Text {
+    @disturbed.has(other)
+      == ((old @disturbed).has(other)
+        or (other == name and found is not none and reported.has(name) and reported[name] != found))
+  }
 
   // Nothing else becomes an input, and inputs stay in the order in which they were first read.
   claim if @outputs.has(name) or (old @inputs).has(name) {
@@ -76,7 +81,9 @@ pub fn Run.read(edit self, name: Str, found: Str?) {
 
   earlier = if @outputs.has(name) { @outputs.get(name) } else { @inputs.get(name) }
   if earlier is some(known) {
-    if known != found { @note_conflict(Change { name, recorded: known, found }) }
+    if known == found { return }
+    @note_conflict(Change { name, recorded: known, found })
+    if found is not none { @disturbed.add(name) }
   } else {
     @inputs[name] = found
   }
@@ -92,6 +99,7 @@ pub fn Run.wrote(edit self, name: Str, written: Str?) {
 
   claim if @conflicts.is_empty() and @inputs.has(name) { @inputs[name] == written }
   claim identical(@inputs, old @inputs) and @notes_conflict(old self, name, @inputs, written)
+  claim identical(@disturbed, old @disturbed)
 
   if @inputs.get(name) is some(known) and known != written {
     @note_conflict(Change { name, recorded: known, found: written })

@@ -12,9 +12,16 @@ pub data Leftovers {
 }
 
 // Says that `after` is `before` with one run's outputs noted, and nothing else.
-pub spec fn notes(after: Written, before: Written, inputs: Contents, outputs: Contents) -> Bool {
+pub spec fn notes(
+  after: Written,
+  before: Written,
+  inputs: Contents,
+  outputs: Contents,
+  disturbed: Set<Text>,
+) -> Bool {
   every name: Text {
-    was_anothers = inputs.get(name) is some(some(found)) and before.get(name) != found
+    was_anothers =
+      disturbed.has(name) or (inputs.get(name) is some(some(found)) and before.get(name) != found)
     match outputs.get(name) {
       none => after.get(name) == before.get(name)
       some(none) => not after.has(name)
@@ -28,10 +35,16 @@ pub spec fn notes(after: Written, before: Written, inputs: Contents, outputs: Co
 }
 
 // Notes a run's outputs. What it only rewrote, as a formatter does a source file, still belongs to
-// whoever made it, and mustn't be offered for removal when the formatter goes. What it removed is
-// forgotten, since a later file of that name is someone else's.
-pub fn note_outputs(edit written: Written, inputs: Contents, outputs: Contents) {
-  claim notes(written, old written, inputs, outputs)
+// whoever made it, and mustn't be offered for removal when the formatter goes. That holds too for
+// the `disturbed` names, which someone made or edited during the run. What it removed is forgotten,
+// since a later file of that name is someone else's.
+pub fn note_outputs(
+  edit written: Written,
+  inputs: Contents,
+  outputs: Contents,
+  disturbed: Set<Text>,
+) {
+  claim notes(written, old written, inputs, outputs, disturbed)
 
   for name, output in outputs {
     fingerprint = output else {
@@ -39,6 +52,7 @@ pub fn note_outputs(edit written: Written, inputs: Contents, outputs: Contents) 
       continue
     }
 
+    if disturbed.has(name) { continue }
     if inputs.get(name) is some(some(before)) and written.get(name) != before { continue }
     written[name] = fingerprint
   }

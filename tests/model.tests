@@ -65,6 +65,20 @@ fn contradictions(reports: [Report]) -> List<Change> {
   found
 }
 
+// Says that a read found something other than what the report before it had.
+fn met_anothers_work(reports: [Report], name: Str) -> Bool {
+  about = reports.filter(report => report.name == name)
+  for at in 1..about.size {
+    if not about[at].is_write
+        and about[at].content is some(found)
+        and about[at - 1].content != found {
+      return true
+    }
+  }
+
+  false
+}
+
 fn differences(facts: Facts, files: Files) -> List<Change> {
   facts
     .map(((name, recorded)) => Change { name, recorded, found: files.get(name) })
@@ -150,11 +164,13 @@ fn Project.expected(self, task: Task, recipe: Recipe) -> Decision {
   :run(reasons)
 }
 
-fn Project.note_writes(edit self, run: Past) {
+fn Project.note_writes(edit self, run: Past, reports: [Report]) {
   for (name, content) in run.writes {
     if content is not none { @products.get_or_insert(run.task, []).push(name) }
-    rewrote_a_persons =
-      run.reads.any(fact => fact.0 == name and fact.1 is not none and fact.1 != @written.get(name))
+    rewrote_a_persons = met_anothers_work(reports, name)
+      or run.reads.any(
+        fact => fact.0 == name and fact.1 is not none and fact.1 != @written.get(name)
+      )
     if content is none or not rewrote_a_persons { set(edit @written, name, content) }
   }
 }
@@ -168,7 +184,7 @@ fn Project.note_use(edit self, run: Past) {
   @past.extend(others)
   @setbacks.swap_remove(run.task)
   @products.swap_remove(run.task)
-  @note_writes(run)
+  @note_writes(run, reports: [])
 }
 
 // Returns none if the decision failed. It has to fail just when something that it asked did.
@@ -283,7 +299,7 @@ fn Project.abandon(edit self, take open: OpenRun) {
   OpenRun { reasons, job, run } = take open
   @record.abandon(take run)
   @last_reasons[job.task] = reasons
-  @note_writes(past_of(job))
+  @note_writes(past_of(job), job.reports)
   @setbacks[job.task] = :last_run(:failed)
 }
 
@@ -297,7 +313,7 @@ fn Project.finish(edit self, take open: OpenRun) {
   if @trouble is :unreadable(file) and past.reads.any(fact => fact.0 == file.name) {
     expect @record.finish(take run, name => look(@files, @trouble, name)) fails Unreadable {}
     @answers.increment("finish failed")
-    @note_writes(past)
+    @note_writes(past, job.reports)
     @setbacks[job.task] = :last_run(:unfinished)
     return
   }
@@ -309,7 +325,7 @@ fn Project.finish(edit self, take open: OpenRun) {
   } else {
     expect outcome == :discarded(changed)
     @answers.increment(if contradicted.is_empty() { "discarded" } else { "contradicted" })
-    @note_writes(past)
+    @note_writes(past, job.reports)
     @setbacks[job.task] = :last_run(:inputs_changed(changed))
   }
 }
