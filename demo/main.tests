@@ -38,6 +38,16 @@ test "it removes a leftover, unless that was edited" {
   expect io.read_text("site/b.loud") == "mine"
 }
 
+test "it leaves alone a file that's put where it had removed a leftover" {
+  built_once()
+  io.remove("site/a.txt")
+  expect printed() == "a.loud: left over, and removed\n"
+  content = each("HELLO", "mine")
+  io.save("site/a.loud", content)
+  expect printed() == ""
+  expect io.read_text("site/a.loud") == content
+}
+
 test "it doesn't restore from a damaged copy" {
   built_once()
   io.remove("site/a.loud")
