@@ -69,3 +69,59 @@ test "it starts over if its record is damaged" {
   io.save("site/.remembered/record", "")
   expect printed().starts_with("starting over, because the record of task results is damaged\n")
 }
+
+type Name = a | b
+type Content = p | q
+type Meddling = leave | delete | save(Content)
+
+// What a person does before one build. What they save as an output may be just what the demo makes.
+data Edit { name: Name, source: Content?, output: Meddling }
+
+fn carry_out(change: Edit) {
+  source: Path = "site/{change.name.name}.txt"
+  output: Path = "site/{change.name.name}.loud"
+  if change.source is some(content) { io.save(source, content.name) } else { io.remove(source) }
+  match change.output {
+    :leave => {}
+    :delete => io.remove(output)
+    :save(content) => io.save(output, content.name.upper_ascii())
+  }
+}
+
+// Everything in the folder but the demo's own state.
+fn site() -> Map<Text, Text> {
+  var files = Map<Text, Text>()
+  for name in io.list_names("site") {
+    if name != ".remembered" { files[name] = io.read_text("site/{name}") }
+  }
+
+  files
+}
+
+test "it only removes or reports what it made, and hasn't since seen go" (edits: List<Edit>) {
+  io.make_folders("site")
+  var made = Map<Text, Text>()
+  for change in edits {
+    carry_out(change)
+    var expected = site(), lines = List<Text>()
+    for name in Name.all {
+      output = "{name.name}.loud"
+      if expected.get("{name.name}.txt") is some(source) {
+        made[output] = source.upper_ascii()
+        expected[output] = made[output]
+      } else if not made.has(output) or not expected.has(output) {
+        made.swap_remove(output)
+      } else if expected[output] == made[output] {
+        lines.push("{output}: left over, and removed")
+        made.swap_remove(output)
+        expected.swap_remove(output)
+      } else {
+        lines.push("{output}: left over, but kept since it was edited")
+      }
+    }
+
+    said = printed().lines().filter(line => line.contains("left over")).sorted().join("\n")
+    expect said == lines.sorted().join("\n")
+    expect site() == expected
+  }
+}
