@@ -44,9 +44,11 @@ fn main() {
   files.swap_remove("who")
   build(edit record, edit files)  // restore greeting
 
-  // With no tasks left, this prints "left over: greeting".
+  // With no tasks left, this prints "removed greeting".
   for name in record.leftovers([], it => files.get(it)).untouched {
-    Console.print("left over: {name}")
+    files.swap_remove(name)
+    record.disown(name)
+    Console.print("removed {name}")
   }
 }
 ```
@@ -72,7 +74,7 @@ fn main() {
 | `finish(take run, look)` | Looks at the inputs again, and returns `:recorded` or `:discarded(changes)`. |
 | `abandon(take run)` | Ends a run that failed. |
 | `leftovers(tasks, look)` | Lists the outputs that none of `tasks` produces, as `untouched` or `edited`. Pass every task that exists, after the runs have ended. |
-| `disown(name)` | Stops listing a leftover that's meant to stay. |
+| `disown(name)` | Stops listing a leftover that you've removed, or that's meant to stay. |
 | `to_bytes()`, `Record.from_bytes(saved)` | Exports and loads the record. Loading fails with `:damaged` or `:incompatible`. |
 | `why_last_ran(task)`, `explain(reasons)` | Give the reasons for a task's latest run, and put reasons in words. |
 | `tasks()`, `traces(task)`, `forget(task)`, `set_max_traces(n)` | Show and trim what's remembered. |
@@ -82,6 +84,7 @@ fn main() {
 - Fingerprint the very bytes that the task read. Otherwise a change that's undone before `finish` can't be noticed.
 - Report an output even if you didn't rewrite it because it was already right, or it becomes a leftover.
 - Spell each name one way, since `./a` and `a` are different names, and decide a task after those whose outputs it reads.
+- `disown` each leftover that you remove. Otherwise a file that someone puts there before your next call of `leftovers` is taken for it.
 - Save the record even if every task was skipped, since a skip can change which outputs are left over. To have a killed run explained as unfinished, save it after `start` too.
 
 ## What's proved

@@ -410,7 +410,8 @@ fn Record.produced_by(self, tasks: [Text]) -> Set<Text> {
   produced
 }
 
-// Stops listing a leftover that's meant to stay, until a task produces it again.
+// Stops listing a leftover until a task produces it again. Call it for one that's meant to stay,
+// and for each that you remove, or a file that someone then puts there may be listed in its place.
 pub fn Record.disown(edit self, name: Str) {
   claim identical(self, Record { ..old self, written: @written })
   claim not @written.has(name)

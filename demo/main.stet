@@ -81,6 +81,7 @@ fn build_all(edit record: Record, folder: Path) {
 
   for name in leftovers.untouched {
     io.remove("{folder}/{name}")
+    record.disown(name)  // A later file of this name is someone else's.
     Console.print("{name}: left over, and removed")
   }
 }
