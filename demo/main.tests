@@ -48,6 +48,17 @@ test "it leaves alone a file that's put where it had removed a leftover" {
   expect io.read_text("site/a.loud") == content
 }
 
+test "a folder in a leftover's place is kept, and doesn't stop the others from being removed" {
+  built_once()
+  io.save("site/b.txt", "world")
+  _ = printed()
+  for name in ["a.txt", "b.txt", "a.loud"] { io.remove("site/{name}") }
+  io.make_folders("site/a.loud")
+  expect printed()
+    == "a.loud: left over, but kept since it was edited\nb.loud: left over, and removed\n"
+  expect io.list_names("site") == [".remembered", "a.loud"]
+}
+
 test "it doesn't restore from a damaged copy" {
   built_once()
   io.remove("site/a.loud")
