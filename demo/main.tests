@@ -83,7 +83,7 @@ test "it starts over if its record is damaged" {
 
 type Name = a | b
 type Content = p | q
-type Meddling = leave | delete | save(Content)
+type Meddling = leave | delete | save(Content) | make_folder
 
 // What a person does before one build. What they save as an output may be just what the demo makes.
 data Edit { name: Name, source: Content?, output: Meddling }
@@ -92,18 +92,22 @@ fn carry_out(change: Edit) {
   source: Path = "site/{change.name.name}.txt"
   output: Path = "site/{change.name.name}.loud"
   if change.source is some(content) { io.save(source, content.name) } else { io.remove(source) }
-  match change.output {
-    :leave => {}
-    :delete => io.remove(output)
-    :save(content) => io.save(output, content.name.upper_ascii())
-  }
+  if change.output is not :leave { io.remove(output) }
+  if change.output is :save(content) { io.save(output, content.name.upper_ascii()) }
+  if change.output is :make_folder { io.make_folders(output) }
+
+  // A task that can't write its output fails, and that build never gets to the leftovers.
+  if change.source is not none and is_folder(output) { io.remove(output) }
 }
+
+fn is_folder(path: Path) -> Bool { io.stat(path)?.kind == :folder }
 
 // Everything in the folder but the demo's own state.
 fn site() -> Map<Text, Text> {
   var files = Map<Text, Text>()
   for name in io.list_names("site") {
-    if name != ".remembered" { files[name] = io.read_text("site/{name}") }
+    if name == ".remembered" { continue }
+    files[name] = if is_folder("site/{name}") { "a folder" } else { io.read_text("site/{name}") }
   }
 
   files
