@@ -82,6 +82,7 @@ fn main() {
 ## What's up to you
 - Report every input, and put whatever else affects the result, such as options and the tool's version, in the recipe.
 - Fingerprint the very bytes that the task read. Otherwise a change that's undone before `finish` can't be noticed.
+- Have `look` answer for a name that has become a folder, or whose folder has become a file. It's asked about names that only past runs used, and if it fails, so does the call, every time.
 - Report an output even if you didn't rewrite it because it was already right, or it becomes a leftover.
 - Spell each name one way, since `./a` and `a` are different names, and decide a task after those whose outputs it reads.
 - `disown` each leftover that you remove. Otherwise a file that someone puts there before your next call of `leftovers` is taken for it.

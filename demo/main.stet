@@ -16,7 +16,15 @@ fn read_if_there(folder: Path, name: Str) -> List<u8>? {
   io.read("{folder}/{name}") catch io.Error { reason: :missing, .. } { return none }
 }
 
-fn look(folder: Path, name: Str) -> Fingerprint? { fingerprint_of(try read_if_there(folder, name)) }
+// A folder or a pipe gets a fingerprint that no file has. Failing would stop every build, even when
+// only a past run used the name.
+fn look(folder: Path, name: Str) -> Fingerprint? {
+  content = read_if_there(folder, name) catch io.Error { reason: :is_folder | :not_file, .. } {
+    return "not a file"
+  }
+
+  fingerprint_of(try content)
+}
 
 fn copy_path(folder: Path, fingerprint: Str) -> Path { "{folder}/.remembered/{fingerprint}" }
 
