@@ -12,3 +12,10 @@ expect explain([:last_run(:inputs_changed([change("a", "1", "2"), change("b", "1
   == "during its last run, a changed and b is gone"
 
 expect explain([:forced, :last_run(:unfinished)]) == "it was forced; its last run didn't finish"
+
+test "an explanation stays on one line, whatever a name holds" {
+  odd = change("a{each("\n", "\r", "\u{1b}", "\u{2028}")}é", "1", "2")
+  expect explain([:input_changed(odd), :output_lost(odd), :last_run(:inputs_changed([odd]))])
+    == "input a\u{fffd}é changed; output a\u{fffd}é isn't as recorded, and there's no copy to restore; "
+      + "during its last run, a\u{fffd}é changed"
+}

@@ -75,6 +75,14 @@ test "it explains a failure the next time" {
   expect printed() == "a.txt: running, because no run of it is recorded; its last run failed\n"
 }
 
+test "a name with a line break is printed on one line" {
+  io.make_folders("site")
+  io.save("site/a\nb.txt", "hello")
+  expect printed() == "a\u{fffd}b.txt: running, because no run of it is recorded\n"
+  io.remove("site/a\nb.txt")
+  expect printed() == "a\u{fffd}b.loud: left over, and removed\n"
+}
+
 test "it starts over if its record is damaged" {
   built_once()
   io.save("site/.remembered/record", "")
