@@ -29,3 +29,4 @@
 - A leftover is listed even if another task still reads it. One that `leftovers` finds to be gone is forgotten, and so is an output that a run or a restore removes, until a task produces it again.
 - Two tasks may write the same name. It's left over only when neither produces it.
 - A task that isn't passed to `leftovers` keeps its traces until it's forgotten. The outputs of a forgotten task are leftovers until it runs again.
+- An explanation shows each control character in a name as �, so that it stays on one line. A `Change` holds the name as it was given.

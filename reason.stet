@@ -1,5 +1,6 @@
 // Why a task has to run.
 import bytes { Bytes }
+import printf { replace_control_chars }
 import ./trace { Change }
 
 // How a run ended, if it didn't leave a trace.
@@ -24,8 +25,10 @@ pub Reason is Shown {
       :no_trace => "no run of it is recorded"
       :recipe_changed => "its recipe changed"
       :input_changed(change) => "input {change}"
-      :output_lost(change) =>
-        "output {change.name} isn't as recorded, and there's no copy to restore"
+      :output_lost(change) => {
+        name = replace_control_chars(change.name)
+        "output {name} isn't as recorded, and there's no copy to restore"
+      }
       :last_run(:unfinished) => "its last run didn't finish"
       :last_run(:failed) => "its last run failed"
       :last_run(:inputs_changed(changes)) => {

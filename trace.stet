@@ -1,5 +1,6 @@
 // What one run of a task read and wrote, and how that compares with what's there now.
 import bytes { Bytes }
+import printf { replace_control_chars }
 
 // A short value that identifies content, such as a hash. Fingerprints are only compared for
 // equality.
@@ -27,7 +28,7 @@ pub Change is Shown {
       "changed"
     }
 
-    "{@name} {verb}"
+    "{replace_control_chars(@name)} {verb}"
   }
 }
 

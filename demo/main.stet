@@ -3,6 +3,7 @@
 // copy of each output, in the folder's .remembered.
 import codec
 import io
+import printf
 import remembered { Change, Fingerprint, Record, Run, explain }
 import sha256
 
@@ -56,15 +57,19 @@ fn has_copy(folder: Path, fingerprint: Str) -> Bool {
   look("{folder}/.remembered", fingerprint) == fingerprint
 }
 
+fn say(name: Str, news: Str) {
+  Console.print("{printf.replace_control_chars(name)}: {news}")
+}
+
 fn build(edit record: Record, folder: Path, source: Str) {
   match record.decide(source, recipe, name => look(folder, name), (_, it) => has_copy(folder, it)) {
-    :skip => Console.print("{source}: skipped")
+    :skip => say(source, "skipped")
     :restore(changes) => {
       for change in changes { put_back(folder, change) }
-      Console.print("{source}: restored")
+      say(source, "restored")
     }
     :run(reasons) => {
-      Console.print("{source}: running, because {explain(reasons)}")
+      say(source, "running, because {explain(reasons)}")
       var run = record.start(source, recipe, reasons)
       shout(edit run, folder, source) catch e {
         record.abandon(take run)
@@ -72,7 +77,7 @@ fn build(edit record: Record, folder: Path, source: Str) {
       }
 
       if record.finish(take run, name => look(folder, name)) is :discarded(_) {
-        Console.print("{source}: its inputs changed as it ran, so build again")
+        say(source, "its inputs changed as it ran, so build again")
       }
     }
   }
@@ -83,14 +88,12 @@ fn build_all(edit record: Record, folder: Path) {
   for source in sources { build(edit record, folder, source) }
 
   leftovers = record.leftovers(sources, name => look(folder, name))
-  for name in leftovers.edited {
-    Console.print("{name}: left over, but kept since it was edited")
-  }
+  for name in leftovers.edited { say(name, "left over, but kept since it was edited") }
 
   for name in leftovers.untouched {
     io.remove("{folder}/{name}")
     record.disown(name)  // A later file of this name is someone else's.
-    Console.print("{name}: left over, and removed")
+    say(name, "left over, and removed")
   }
 }
 
