@@ -1,9 +1,13 @@
 # Notes
 
 ## Open questions about the spec
-- **Is a task that rewrites its own input "a run whose inputs changed midway"?** We say yes, since that's the safer reading. Such a run isn't recorded, so a formatter reruns until it leaves its file as it found it.
+- **Is a task that rewrites its own input "a run whose inputs changed midway"?** We say yes, since that's the safer reading. Such a run isn't recorded, so a formatter reruns until it has nothing to change. A task that looks for its lock file, makes it and removes it, or that reads its output, removes it and writes the same again, is never recorded at all. The alternative is to judge only its last write.
 - **Who keeps the content that a restore puts back?** The spec only speaks of fingerprints, so the caller does. It says which outputs it has a copy of, and a task is rerun if a needed copy is gone.
 - **Does "explains every rerun across program restarts" ask for a log of all past runs?** We say no. Every answer to run comes with its reasons, whether or not the program has restarted, and the record keeps the reasons for each task's latest run.
+- **Should `decide` fail if `look` fails on an input that only a past run read?** It does, even when it already knows that the task must run, since it looks at every input of the latest trace to give its reasons. So if a page stops including a file, which is then made unreadable, the task is stuck until it's forced or forgotten. The alternative is to run it, with a reason that says the input couldn't be checked. In the same way, one unreadable leftover makes `leftovers` fail until it's disowned.
+- **Should a forced rerun get rid of every trace that still applied?** It only replaces one with the very same inputs. If a bad run read `a`, and the forced one reads `a` and `b`, then changing `b` restores the bad output. Calling `forget` first avoids that. The alternative is for `finish` to drop such traces, which takes more looks.
+- **Should a forgotten task that's still passed to `leftovers` keep its outputs?** It doesn't, so a tool that forgets a task and then cleans up removes them before they're made again. The alternative is for `forget` to drop only the traces.
+- **Is an output that another task still reads a leftover?** We say yes, as the spec only asks whether a task produces it. A tool that removes it can break the task that reads it. The alternative is a third list for those.
 
 ## Rules that must always hold
 1. A task is skipped only when its recipe, inputs and outputs all match one recorded trace, and then it always is.
@@ -22,11 +26,10 @@
 - A new trace replaces an older one with the same recipe and inputs. A failed, discarded or unfinished run leaves the older traces usable.
 - What a run reads after writing it isn't an input. If it reads back differently, the run is discarded.
 - An output that changes between `wrote` and `finish` doesn't spoil the run. The next decision sees the difference.
-- `decide` may look at inputs that only past runs read. If `look` fails on one, so does `decide`, until the task is forgotten or that trace is dropped.
 - An empty fingerprint isn't the same as absent.
 - A task produces the outputs of the trace that it used most recently, and whatever its failed or discarded runs have written since. What a run wrote is unknown if it's neither finished nor abandoned.
 - Something that a task read and then rewrote doesn't become a leftover, unless a task had made it. A name that it only found absent is its own. If a read shows that someone made or changed a name during the run, nothing that the run writes to it is noted as a task's work.
-- A leftover is listed even if another task still reads it. One that `leftovers` finds to be gone is forgotten, and so is an output that a run or a restore removes, until a task produces it again.
+- A leftover that `leftovers` finds to be gone is forgotten, and so is an output that a run or a restore removes, until a task produces it again.
 - Two tasks may write the same name. It's left over only when neither produces it.
-- A task that isn't passed to `leftovers` keeps its traces until it's forgotten. The outputs of a forgotten task are leftovers until it runs again.
+- A task that isn't passed to `leftovers` keeps its traces until it's forgotten.
 - An explanation shows each control character in a name as �, so that it stays on one line. A `Change` holds the name as it was given.

@@ -84,6 +84,7 @@ fn main() {
 - Fingerprint the very bytes that the task read. Otherwise a change that's undone before `finish` can't be noticed.
 - Have `look` answer for a name that has become a folder, or whose folder has become a file. It's asked about names that only past runs used, and if it fails, so does the call, every time.
 - Report an output even if you didn't rewrite it because it was already right, or it becomes a leftover.
+- A run that reads a name and then changes it isn't recorded. If that's just its lock file or its old output, and the result can't depend on it, leave that read out.
 - Spell each name one way, since `./a` and `a` are different names, and decide a task after those whose outputs it reads.
 - `disown` each leftover that you remove. Otherwise a file that someone puts there before your next call of `leftovers` is taken for it.
 - Save the record even if every task was skipped, since a skip can change which outputs are left over. To have a killed run explained as unfinished, save it after `start` too.
@@ -101,7 +102,7 @@ fn main() {
 - A trace is dropped only when a run with the same recipe and inputs replaces it, when it's the least recently used and over the limit, or when its task is forgotten.
 
 **Leftovers**
-- A name is listed only if a run reported writing it. What a listed task produces never is, whether that's in the trace that it used most recently, or was written since by a run that failed or was discarded.
+- A name is listed only if a run reported writing it. What a listed task produces never is, whether that's in the trace that it used most recently, or was written since by a run that failed or was discarded. A forgotten task produces nothing until it runs again.
 - Every other output that's still there is listed, unless it has been disowned, removed by a task or found gone since it was last produced, or the task read something there that someone else had made. It's `untouched` exactly when it has the fingerprint that the record last noted for it.
 - If a run reads a person's work and rewrites it, that doesn't make it an `untouched` leftover, even if the person made it during the run.
 
@@ -109,7 +110,7 @@ fn main() {
 - A record that's exported and loaded is the same as the original, with everything in the same order.
 - Nothing loads unless it has the header, and the right CRC-32 of all that follows.
 
-**Where the proofs stop.** They suppose that `look` and `has_copy` change nothing, and give each question one answer, or fail, throughout a call. They take your reports as true, and suppose that you carry out each restore. They're about calls that return, so they don't rule out a panic or running out of memory. A loaded record is trusted to be one that the package exported, since a checksum doesn't stop forgery.
+**Where the proofs stop.** They suppose that `look` and `has_copy` change nothing, and give each question one answer, or fail, throughout a call. They take your reports as true, and suppose that you carry out each restore. They go by names, so a file that someone deletes and makes again between two calls is taken for the same one. They're about calls that return, so they don't rule out a panic or running out of memory. A loaded record is trusted to be one that the package exported, since a checksum doesn't stop forgery.
 
 ## What's only tested
 tests/model.tests compares the package with a plain model, through edits, failures, restarts, overlapping runs and every call above. Its tasks remove, share and rewrite files, and its `look` and `has_copy` sometimes fail. It and the example tests are all that check these:
