@@ -1,16 +1,22 @@
 import codec
 import ./helpers { change, contents, look_in, trace_of }
 
-fn Record.run_of(edit self, task: Str, inputs: Str, outputs: Str) -> Run {
-  var run = @start(task, "r")
+fn Record.run_of(
+  edit self,
+  task: Str,
+  inputs: Str,
+  outputs: Str,
+  reasons: Reasons = [:forced],
+) -> Run {
+  var run = @start(task, "r", reasons)
   for name, found in contents(inputs) { run.read(name, found) }
   for name, written in contents(outputs) { run.wrote(name, written) }
   run
 }
 
-// Runs a task while nothing else changes.
-fn Record.ran(edit self, task: Str, inputs: Str, outputs: Str) {
-  run = @run_of(task, inputs, outputs)
+// Runs a task while nothing else changes. It isn't forced, unless the reasons say so.
+fn Record.ran(edit self, task: Str, inputs: Str, outputs: Str, reasons: Reasons = [:no_trace]) {
+  run = @run_of(task, inputs, outputs, reasons)
   expect @finish(take run, name => look_in(inputs, name)) == :recorded
 }
 
@@ -92,11 +98,39 @@ test "the trace that was used least recently is dropped" {
   expect record.traces("t") == [trace_of("r", "a=3", ""), trace_of("r", "a=1", "")]
 }
 
-test "a forced rerun replaces the trace that it repeats, in whatever order it reads" {
+test "any rerun replaces the trace that it repeats, in whatever order it reads" {
   var record = Record.new()
   record.ran("t", "a=1 b=1", "out=bad")
-  record.ran("t", "b=1 a=1", "out=good")
+  record.ran("t", "b=1 a=1", "out=good", [each(Reason.forced, Reason.no_trace)])
   expect record.ask("t", "a=1 b=1 out=bad") == :restore([change("out", "good", "bad")])
+}
+
+fn record_with_a_bad_trace() -> Record {
+  var record = Record.new()
+  record.ran("t", "a=0", "x=old")
+  record.ran("t", "a=1", "x=bad")
+  record
+}
+
+test "a forced rerun gets rid of a bad output, though it reads more than the bad run did" {
+  var record = record_with_a_bad_trace()
+  record.ran("t", "a=1 b=1", "x=good", [:forced])
+  expect record.ask("t", "a=1 b=2 x=good") == :run([:input_changed(change("b", "1", "2"))])
+  expect record.traces("t").size == 2
+  expect record.ask("t", "a=0 b=2 x=good") == :restore([change("x", "old", "good")])
+}
+
+test "a forced rerun that leaves no trace drops none" {
+  var record = record_with_a_bad_trace()
+  run = record.run_of("t", "a=1 b=1", "x=good", [:forced])
+  match each("failed", "discarded", "unfinished") {
+    "failed" => record.abandon(take run)
+    "discarded" => expect record.finish(take run, name => look_in("a=1 b=2", name)) is :discarded(_)
+    else => expect record.finish(take run, unreadable) fails Unreadable {}
+  }
+
+  expect record.traces("t") == record_with_a_bad_trace().traces("t")
+  expect record.ask("t", "a=1 b=1 x=good") == :restore([change("x", "bad", "good")])
 }
 
 test "a preview changes nothing" {
@@ -304,8 +338,8 @@ test "a task keeps 8 traces by default" {
 // It has something of each kind that a record saves.
 fn busy_record() -> Record {
   var record = Record.new(max_traces: 3)
-  record.ran("t", "a=1 absent", "x=X removed")
-  record.ran("t", "a=2 é=", "y=Y")
+  record.ran("t", "a=1 absent", "x=X removed", [:forced])
+  record.ran("t", "a=2 é=", "y=Y", [:forced])
   spoiled = record.run_of("spoiled", "a=1", "half=H")
   expect record.finish(take spoiled, _ => "2") is :discarded(_)
   record.abandon(record.run_of("failed", "", ""))
