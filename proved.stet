@@ -138,6 +138,31 @@ pub fn run_undisturbed(
   decide_in(world, edit record, task, recipe)
 }
 
+// The harm that rule 8 guards against: a person forces a task to be rid of a result, and a trace
+// that could have given it stays behind the new one. No call brings back a trace that has gone.
+pub fn force(
+  world: World,
+  edit record: Record,
+  task: Str,
+  recipe: Str,
+  reports: [Report],
+) -> Outcome {
+  claim if succeeds and result is :recorded {
+    every earlier in record.traces(task)[1..] {
+      not (earlier.recipe == recipe and world.holds(earlier.inputs))
+    }
+  }
+
+  var run = record.start(task, recipe)
+  for report in reports {
+    invariant run.task == task and run.recipe == recipe and run.reasons == [:forced]
+
+    pass_on(report, edit run)
+  }
+
+  finish_in(world, edit record, take run)
+}
+
 // The harm that rule 2 guards against: every trace saw nothing where there's now something.
 pub fn decide_after_appearance(
   world: World,
