@@ -5,7 +5,6 @@
 - **Who keeps the content that a restore puts back?** The spec only speaks of fingerprints, so the caller does. It says which outputs it has a copy of, and a task is rerun if a needed copy is gone.
 - **Does "explains every rerun across program restarts" ask for a log of all past runs?** We say no. Every answer to run comes with its reasons, whether or not the program has restarted, and the record keeps the reasons for each task's latest run.
 - **Should `decide` fail if `look` fails on an input that only a past run read?** It does, even when it already knows that the task must run, since it looks at every input of the latest trace to give its reasons. So if a page stops including a file, which is then made unreadable, the task is stuck until it's forced or forgotten. The alternative is to run it, with a reason that says the input couldn't be checked. In the same way, one unreadable leftover makes `leftovers` fail until it's disowned.
-- **Should a forced rerun get rid of every trace that still applied?** It only replaces one with the very same inputs. If a bad run read `a`, and the forced one reads `a` and `b`, then changing `b` restores the bad output. Calling `forget` first avoids that. The alternative is for `finish` to drop such traces, which takes more looks.
 - **Should a forgotten task that's still passed to `leftovers` keep its outputs?** It doesn't, so a tool that forgets a task and then cleans up removes them before they're made again. The alternative is for `forget` to drop only the traces.
 - **Is an output that another task still reads a leftover?** We say yes, as the spec only asks whether a task produces it. A tool that removes it can break the task that reads it. The alternative is a third list for those.
 
@@ -24,7 +23,8 @@
 - A rerun's reasons are every difference in recipe and inputs from the trace that was used most recently, then the outputs that stopped a restore, and then how the last run ended if it left no trace. That ending is no longer mentioned once the task is skipped, restored or recorded.
 - If runs of one task overlap, its "last run" is the one that started or ended most recently.
 - A restore overwrites an output that a person has edited, as a rerun would.
-- A new trace replaces an older one with the same recipe and inputs. A failed, discarded or unfinished run leaves the older traces usable.
+- A new trace replaces an older one with the same recipe and inputs. A failed, discarded or unfinished run leaves the older traces usable, even if it was forced.
+- A run is forced if `:forced` is among the reasons that it was started for. The traces that it drops don't count toward the limit.
 - What a run reads after writing it isn't an input. If it reads back differently, the run is discarded.
 - An output that changes between `wrote` and `finish` doesn't spoil the run. The next decision sees the difference.
 - An empty fingerprint isn't the same as absent.

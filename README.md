@@ -68,7 +68,7 @@ fn main() {
 | `Record.new(max_traces: 8)` | Makes an empty record. A *trace* is one run's recipe, inputs and outputs. Each task drops its least recently used trace when it has too many. |
 | `decide(task, recipe, look, has_copy)` | Returns `:skip`, `:restore(changes)` or `:run(reasons)`. It looks at each name at most once. |
 | `preview(…)` | Gives the same answer and changes nothing, for a dry run. |
-| `start(task, recipe, reasons)` | Returns a `Run`. Leave out the reasons to force one. Several may be open at once. |
+| `start(task, recipe, reasons)` | Returns a `Run`. Leave out the reasons to force one, which gets rid of a bad output once it's recorded. Several may be open at once. |
 | `run.read(name, fingerprint)` | Reports an input, with none if it was absent. |
 | `run.wrote(name, fingerprint)` | Reports an output, with none if the task removed it. |
 | `finish(take run, look)` | Looks at the inputs again, and returns `:recorded` or `:discarded(changes)`. |
@@ -99,7 +99,8 @@ fn main() {
 **Recording**
 - A run is recorded exactly when none of its reports contradicts an earlier one, and no input differs at `finish`. So one that nothing disturbs is recorded, and its task is then skipped.
 - Only `finish` makes a trace, which holds the run's recipe, inputs and outputs. Deciding, running or forgetting one task never changes another's traces.
-- A trace is dropped only when a run with the same recipe and inputs replaces it, when it's the least recently used and over the limit, or when its task is forgotten.
+- A trace is dropped only when a run with the same recipe and inputs replaces it, when it's the least recently used and over the limit, when its task is forgotten, or by a forced run.
+- A forced run that's recorded drops every older trace of its task and recipe, unless the two found different things under a name that both have as an input. Absent counts as a thing found. So no trace whose recipe and inputs still matched is left. A forced run that isn't recorded drops nothing.
 
 **Leftovers**
 - A name is listed only if a run reported writing it. What a listed task produces never is, whether that's in the trace that it used most recently, or was written since by a run that failed or was discarded. A forgotten task produces nothing until it runs again.

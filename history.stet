@@ -33,27 +33,47 @@ pub spec fn History.starts_afresh(self) -> Bool {
     and every name: Text { @produces.has(name) == leaves(@traces[0].outputs, name) }
 }
 
-// The traces that stay behind a new one: the most recent of those that it doesn't repeat.
-pub spec fn kept(traces: [Trace], added: Trace, limit: Int) -> [Trace] {
-  others = traces.filter(older => older.recipe != added.recipe or older.inputs != added.inputs)
+// Says that an older trace outlasts a new one. If that was forced, it takes another recipe, or a
+// name that both read and found different things under.
+spec fn outlasts(older: Trace, added: Trace, is_forced: Bool) -> Bool {
+  older.recipe != added.recipe
+    or if is_forced {
+      any name, found in older.inputs { added.inputs.has(name) and added.inputs[name] != found }
+    } else {
+      older.inputs != added.inputs
+    }
+}
+
+// The traces that stay behind a new one: the most recent of those that outlast it.
+pub spec fn kept(traces: [Trace], added: Trace, is_forced: Bool, limit: Int) -> [Trace] {
+  others = traces.filter(older => outlasts(older, added, is_forced))
   others[..min(others.size, max(limit - 1, 0))]
 }
 
-// Adds the trace of a run that has just finished. An older trace with the same recipe and inputs is
-// replaced, or a forced rerun could never get rid of a bad output.
-pub fn History.add(edit self, take trace: Trace, limit: TraceLimit) {
-  claim identical(@traces, [old trace] + kept(old @traces, old trace, limit))
+// Adds the trace of a run that has just finished.
+pub fn History.add(edit self, take trace: Trace, is_forced: Bool, limit: TraceLimit) {
+  claim identical(@traces, [old trace] + kept(old @traces, old trace, is_forced, limit))
   claim every older in @traces[1..] {
     any earlier in old @traces { identical(older, earlier) }
   }
 
   claim @starts_afresh()
 
-  @traces.retain(older => older.recipe != trace.recipe or older.inputs != trace.inputs)
+  @traces.retain(older => not replaces(trace, older, is_forced))
   @traces.insert(0, trace)
   @traces.truncate(limit)
   @produces = products(@traces[0].outputs)
   @setback = none
+}
+
+// Any run replaces the trace that it repeats. A forced one replaces each that could apply at the
+// same time as it does, since any of those may hold the bad output that it's meant to get rid of.
+fn replaces(added: Trace, older: Trace, is_forced: Bool) -> Bool {
+  claim result == not outlasts(older, added, is_forced)
+
+  if older.recipe != added.recipe { return false }
+  if not is_forced { return older.inputs == added.inputs }
+  older.inputs.all((name, found) => added.inputs.get(name) is not some(now) or now == found)
 }
 
 pub fn History.trim(edit self, limit: TraceLimit) { @traces.truncate(limit) }

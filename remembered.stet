@@ -285,7 +285,8 @@ pub fn Record.start(edit self, task: Str, recipe: Str, reasons: Reasons = [:forc
 }
 
 // Ends a run that succeeded. Its inputs are looked at again, and it's only recorded if none of them
-// changed. If `look` fails, the run stays unfinished.
+// changed. If `look` fails, the run stays unfinished. Recording a forced run drops each older trace
+// of its recipe, unless the two found different things under a name that both read.
 pub fn Record.finish<E>(edit self, take run: Run, look: fn(Str) -> Fingerprint? fails E) -> Outcome
     fails E {
   claim if succeeds {
@@ -300,7 +301,7 @@ pub fn Record.finish<E>(edit self, take run: Run, look: fn(Str) -> Fingerprint? 
       and @produces_just((old run).task, trace)
       and identical(
         @traces((old run).task)[1..],
-        kept((old self).traces((old run).task), trace, @max_traces),
+        kept((old self).traces((old run).task), trace, (old run).reasons.has(:forced), @max_traces),
       )
   } else {
     @has_traces_of(old self) and @adds_products_of(old run, old self)
@@ -332,7 +333,7 @@ pub fn Record.finish<E>(edit self, take run: Run, look: fn(Str) -> Fingerprint? 
   }
 
   trace = Trace { recipe: run.recipe, inputs: run.inputs, outputs: run.outputs }
-  @histories[run.task].add(trace, @max_traces)
+  @histories[run.task].add(trace, is_forced: run.reasons.has(:forced), limit: @max_traces)
   :recorded
 }
 

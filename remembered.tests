@@ -120,6 +120,31 @@ test "a forced rerun gets rid of a bad output, though it reads more than the bad
   expect record.ask("t", "a=0 b=2 x=good") == :restore([change("x", "old", "good")])
 }
 
+test "a forced rerun keeps just the traces that found something else under a name that it read" {
+  var record = Record.new(max_traces: 20)
+  told_apart: List<Str> = ["a=2", "a", "a=1 b=1", "c=1 b="]
+  for inputs in told_apart + ["", "a=1", "b", "c=1", "a=1 b c=1"] { record.ran("t", inputs, "") }
+  record.ran("t", "b a=1", "", [:recipe_changed, :forced])
+  expect record.traces("t")
+    == (["b a=1"] + told_apart.reversed()).map(inputs => trace_of("r", inputs, ""))
+}
+
+test "a forced rerun leaves the traces of other recipes and tasks" {
+  var record = record_with_a_bad_trace()
+  record.ran("u", "", "", [:forced])
+  expect record.finish(record.start("t", "another recipe"), _ => none) == :recorded
+  expect record.traces("t")[1..] == record_with_a_bad_trace().traces("t")
+}
+
+test "of two runs that overlap, only the one that was forced drops traces" {
+  var record = record_with_a_bad_trace()
+  forced = record.run_of("t", "a=1 b=1", "x=good", [:forced])
+  record.ran("t", "a=1 c=1", "x=bad")
+  expect record.traces("t").size == 3
+  expect record.finish(take forced, name => look_in("a=1 b=1", name)) == :recorded
+  expect record.traces("t") == [trace_of("r", "a=1 b=1", "x=good"), trace_of("r", "a=0", "x=old")]
+}
+
 test "a forced rerun that leaves no trace drops none" {
   var record = record_with_a_bad_trace()
   run = record.run_of("t", "a=1 b=1", "x=good", [:forced])

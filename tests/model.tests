@@ -175,6 +175,17 @@ fn Project.note_writes(edit self, run: Past, reports: [Report]) {
   }
 }
 
+fn found_different_things(one: Past, other: Past) -> Bool {
+  one.reads.any(mine => other.reads.any(theirs => mine.0 == theirs.0 and mine.1 != theirs.1))
+}
+
+fn Project.note_force(edit self, run: Past) {
+  ousted = @own(run.task)
+    .filter(past => past.recipe == run.recipe and not found_different_things(past, run))
+  if ousted.any(past => past.reads != run.reads) { @answers.increment("ousted") }
+  @past.retain(past => not ousted.has(past))
+}
+
 fn Project.note_use(edit self, run: Past) {
   others = @past.filter(past => past.task != run.task)
   older = @own(run.task)
@@ -321,6 +332,7 @@ fn Project.finish(edit self, take open: OpenRun) {
   outcome = @record.finish(take run, name => look(@files, @trouble, name))
   if changed.is_empty() {
     expect outcome == :recorded
+    if reasons.has(:forced) { @note_force(past) }
     @note_use(past)
   } else {
     expect outcome == :discarded(changed)
@@ -453,12 +465,13 @@ test "it still agrees over a long and mostly calm life" {
   var project = Project { record: Record.new(first_limit) }
   var rng = random.new(1)
   var usual = Recipe.plain
-  for _ in 0..30_000 {
+  for _ in 0..50_000 {
     if rng.below(50) == 0 { usual = pick(edit rng, Recipe.all) }
     project.take_step(calm_step(edit rng, usual))
   }
 
   project.expect_many(["skip", "restore", "several apply", "discarded", "contradicted", "leftover"])
+  project.expect_many(["ousted"])
 }
 
 test "it still agrees while several runs take turns" {
