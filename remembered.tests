@@ -315,6 +315,22 @@ test "an output that its task looked for before making it can be left over" {
   expect record.left([], "x=X") == "x"
 }
 
+// The task makes its lock file when that's missing, and after that only reads it.
+fn record_with_a_lock() -> Record {
+  var record = Record.new()
+  run = record.run_of("t", "a=1 lock", "lock=1 x=1")
+  expect record.finish(take run, name => look_in("a=1 lock=1 x=1", name)) is :discarded(_)
+  record.ran("t", "a=1 lock=1", "x=1")
+  record
+}
+
+test "a lock file that its task still reads isn't offered for removal" {
+  var record = record_with_a_lock()
+  expect record.leftovers(["t"], name => look_in("a=1 lock=1 x=1", name)).untouched.is_empty()
+  expect record.left([], "a=1 lock=1 x=1") == "lock x"
+  expect record.left(["t"], "a=1 lock=2 x=1") == "lock*"
+}
+
 test "an output that a task rewrote is left over unless a person had edited it" {
   var record = Record.new()
   record.ran("generate", "", "x=X y=Y")
