@@ -55,6 +55,20 @@ fn end_in(world: World, edit record: Record, take run: Run, is_abandoned: Bool) 
 }
 
 pub fn leftovers_in(world: World, edit record: Record, tasks: [Text]) -> Leftovers {
+  // The harm that rule 9 guards against: a tool removes what's untouched, and a task that was up to
+  // date no longer is.
+  claim if succeeds {
+    every task in tasks {
+      if (old record).traces(task).first() is some(latest)
+          and world.holds(latest.inputs)
+          and world.holds(latest.outputs) {
+        every name in result.untouched {
+          not latest.inputs.has(name) and not latest.outputs.has(name)
+        }
+      }
+    }
+  }
+
   record.leftovers(tasks, name => world.look(name))
 }
 
