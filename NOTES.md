@@ -6,7 +6,6 @@
 - **Does "explains every rerun across program restarts" ask for a log of all past runs?** We say no. Every answer to run comes with its reasons, whether or not the program has restarted, and the record keeps the reasons for each task's latest run.
 - **Should `decide` fail if `look` fails on an input that only a past run read?** It does, even when it already knows that the task must run, since it looks at every input of the latest trace to give its reasons. So if a page stops including a file, which is then made unreadable, the task is stuck until it's forced or forgotten. The alternative is to run it, with a reason that says the input couldn't be checked. In the same way, one unreadable leftover makes `leftovers` fail until it's disowned.
 - **Should a forgotten task that's still passed to `leftovers` keep its outputs?** It doesn't, so a tool that forgets a task and then cleans up removes them before they're made again. The alternative is for `forget` to drop only the traces.
-- **Is an output that another task still reads a leftover?** We say yes, as the spec only asks whether a task produces it. A tool that removes it can break the task that reads it. The alternative is a third list for those.
 
 ## Rules that must always hold
 1. A task is skipped only when its recipe, inputs and outputs all match one recorded trace, and then it always is.
@@ -30,6 +29,7 @@
 - An output that changes between `wrote` and `finish` doesn't spoil the run. The next decision sees the difference.
 - An empty fingerprint isn't the same as absent.
 - A task produces the outputs of the trace that it used most recently, and whatever its failed or discarded runs have written since. What a run wrote is unknown if it's neither finished nor abandoned.
+- A task still reads the inputs that it found present in the trace that it used most recently, whatever fingerprint they had then. What only its older traces, or its failed or discarded runs, read doesn't count.
 - Something that a task read and then rewrote doesn't become a leftover, unless a task had made it. A name that it only found absent is its own. If a read shows that someone made or changed a name during the run, nothing that the run writes to it is noted as a task's work.
 - A leftover that `leftovers` finds to be gone is forgotten, and so is an output that a run or a restore removes, until a task produces it again.
 - Two tasks may write the same name. It's left over only when neither produces it.

@@ -205,9 +205,7 @@ pub fn leftovers_after_writing(
   is_abandoned: Bool,
   tasks: [Text],
 ) -> Leftovers {
-  claim if succeeds and tasks.has((old run).task) {
-    not result.untouched.has(name) and not result.edited.has(name)
-  }
+  claim if succeeds and tasks.has((old run).task) { not result.lists(name) }
 
   run.wrote(name, fingerprint)
   end_in(world, edit record, take run, is_abandoned)

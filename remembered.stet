@@ -135,6 +135,14 @@ spec fn Record.is_stray(self, name: Str, tasks: [Text]) -> Bool {
   @written.has(name) and every task in tasks { not @produces(task, name) }
 }
 
+// Says that one of `tasks` found something under this name, in the trace that it used most
+// recently.
+spec fn Record.is_read(self, name: Str, tasks: [Text]) -> Bool {
+  any task in tasks {
+    @traces(task).first() is some(trace) and trace.inputs.get(name) is some(some(_))
+  }
+}
+
 // Says that a name could become a leftover with no further run, as a skip or a restore can make a
 // trace's outputs count again.
 spec fn Record.has_output(self, name: Str) -> Bool {
@@ -375,7 +383,7 @@ pub fn Record.leftovers<E>(
   look: fn(Str) -> Fingerprint? fails E,
 ) -> Leftovers fails E {
   claim if succeeds {
-    every name in result.untouched + result.edited {
+    every name in result.untouched + result.still_read + result.edited {
       (old @written).has(name) and every task in tasks {
         not (@traces(task).first() is some(trace) and trace.outputs.get(name) is some(some(_)))
       }
@@ -385,7 +393,14 @@ pub fn Record.leftovers<E>(
   claim if succeeds {
     every name: Text {
       if (old self).is_stray(name, tasks) {
-        sorts_out(result, @written, name, (old @written)[name], look)
+        sorts_out(
+          result,
+          @written,
+          name,
+          (old @written)[name],
+          (old self).is_read(name, tasks),
+          look,
+        )
       } else {
         passes_over(result, @written, name, old @written)
       }
@@ -395,7 +410,7 @@ pub fn Record.leftovers<E>(
   claim if fails { identical(self, old self) }
   claim identical(self, Record { ..old self, written: @written })
 
-  sweep(edit @written, @produced_by(tasks), look)
+  sweep(edit @written, @produced_by(tasks), @outputs_read_by(tasks), look)
 }
 
 fn Record.produced_by(self, tasks: [Text]) -> Set<Text> {
@@ -409,6 +424,23 @@ fn Record.produced_by(self, tasks: [Text]) -> Set<Text> {
   }
 
   produced
+}
+
+// Most inputs are sources, which can't be leftovers, so those aren't gathered.
+fn Record.outputs_read_by(self, tasks: [Text]) -> Set<Text> {
+  claim every name: Text {
+    result.has(name) == (@written.has(name) and @is_read(name, tasks))
+  }
+
+  var names = Set<Text>()
+  for task in tasks {
+    latest = @traces(task).first() else continue
+    for name, found in latest.inputs {
+      if found is not none and @written.has(name) { names.add(name) }
+    }
+  }
+
+  names
 }
 
 // Stops listing a leftover until a task produces it again. Call it for one that's meant to stay,

@@ -187,10 +187,13 @@ test "runs that overlap are each judged by their own reads" {
   expect record.ask("u", "b=1") == :skip
 }
 
-// Edited leftovers come last, and are marked with a *.
+// The untouched leftovers come first. One that's still read is marked with a <, and an edited one
+// with a *.
 fn Record.left(edit self, tasks: [Text], world: Str) -> Text {
   found = @leftovers(tasks, name => look_in(world, name))
-  (found.untouched + found.edited.map(name => "{name}*")).join(" ")
+  (
+    found.untouched + found.still_read.map(name => "{name}<") + found.edited.map(name => "{name}*")
+  ).join(" ")
 }
 
 test "an output is left over when its task stops writing it, even if its trace is gone" {
@@ -326,9 +329,22 @@ fn record_with_a_lock() -> Record {
 
 test "a lock file that its task still reads isn't offered for removal" {
   var record = record_with_a_lock()
-  expect record.leftovers(["t"], name => look_in("a=1 lock=1 x=1", name)).untouched.is_empty()
+  expect record.left(["t"], "a=1 lock=1 x=1") == "lock<"
   expect record.left([], "a=1 lock=1 x=1") == "lock x"
   expect record.left(["t"], "a=1 lock=2 x=1") == "lock*"
+}
+
+test "a leftover is still read only if a listed task found it there, in its latest trace" {
+  var record = Record.new()
+  record.ran("retired", "", "z=1 y=1 x=1 w=1")
+  record.ran("t", "a=1 x=1", "")
+  record.ran("t", "a=2 z=other w", "")
+  record.ran("u", "y=1", "")
+  world = "w=1 x=1 y=1 z=1"
+  expect record.left(["t", "u"], world) == "w x y< z<"
+  expect record.left(["t"], world) == "w x y z<"
+  expect record.ask("t", "a=1 {world}") == :skip
+  expect record.left(["t"], world) == "w y z x<"
 }
 
 test "an output that a task rewrote is left over unless a person had edited it" {

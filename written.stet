@@ -5,10 +5,15 @@ import ./trace { Contents, Fingerprint, finds }
 // The fingerprint that each output was last given.
 pub type Written = Map<Text, Fingerprint>
 
-// Outputs that are still there, though no task produces them. Both lists are sorted.
+// Outputs that are still there, though no task produces them. Each list is sorted.
 pub data Leftovers {
-  untouched: List<Text>,  // These are just as a task left them.
-  edited: List<Text>,     // These were changed since, so they may hold someone's work.
+  untouched: List<Text>,   // These are just as a task left them, and no task reads them.
+  still_read: List<Text>,  // These are just as a task left them, but some task needs them.
+  edited: List<Text>,      // These were changed since, so they may hold someone's work.
+}
+
+internal spec fn Leftovers.lists(self, name: Str) -> Bool {
+  @untouched.has(name) or @still_read.has(name) or @edited.has(name)
 }
 
 // Says that `after` is `before` with one run's outputs noted, and nothing else.
@@ -64,19 +69,19 @@ pub spec fn sorts_out<E>(
   after: Written,
   name: Str,
   fingerprint: Str,
+  is_read: Bool,
   look: fn(Str) -> Fingerprint? fails E,
 ) -> Bool {
   look(name) returns found
-    and listed.untouched.has(name) == (found == fingerprint)
+    and listed.untouched.has(name) == (found == fingerprint and not is_read)
+    and listed.still_read.has(name) == (found == fingerprint and is_read)
     and listed.edited.has(name) == (found is not none and found != fingerprint)
     and if found is none { not after.has(name) } else { after.get(name) == fingerprint }
 }
 
 // Says that a name is neither listed nor forgotten.
 pub spec fn passes_over(listed: Leftovers, after: Written, name: Str, before: Written) -> Bool {
-  not listed.untouched.has(name)
-    and not listed.edited.has(name)
-    and after.get(name) == before.get(name)
+  not listed.lists(name) and after.get(name) == before.get(name)
 }
 
 // Sorts out what was written but is no longer produced. It forgets what has since been removed, so
@@ -84,10 +89,11 @@ pub spec fn passes_over(listed: Leftovers, after: Written, name: Str, before: Wr
 pub fn sweep<E>(
   edit written: Written,
   produced: Set<Text>,
+  needed: Set<Text>,
   look: fn(Str) -> Fingerprint? fails E,
 ) -> Leftovers fails E {
   claim if succeeds {
-    every name in result.untouched + result.edited {
+    every name in result.untouched + result.still_read + result.edited {
       (old written).has(name) and not produced.has(name)
     }
   }
@@ -97,35 +103,47 @@ pub fn sweep<E>(
   claim if succeeds {
     every name: Text {
       if (old written).has(name) and not produced.has(name) {
-        sorts_out(result, written, name, (old written)[name], look)
+        sorts_out(result, written, name, (old written)[name], needed.has(name), look)
       } else {
         passes_over(result, written, name, old written)
       }
     }
   }
 
-  var untouched = List<Text>(), edited = List<Text>(), gone = Set<Text>()
+  var untouched = List<Text>(), still_read = List<Text>(), edited = List<Text>()
+  var gone = Set<Text>()
   for name, fingerprint in written {
+    // This one holds even if `look` uses ports.
+    invariant every other in untouched + still_read + edited {
+      written.has(other) and not produced.has(other)
+    }
+
     invariant every other: Text {
       if written.has(other) and not produced.has(other) and not _rest.has(other) {
         look(other) returns found
           and gone.has(other) == (found is none)
-          and untouched.has(other) == (found == written[other])
+          and untouched.has(other) == (found == written[other] and not needed.has(other))
+          and still_read.has(other) == (found == written[other] and needed.has(other))
           and edited.has(other) == (found is not none and found != written[other])
       } else {
-        not gone.has(other) and not untouched.has(other) and not edited.has(other)
+        not gone.has(other)
+          and not untouched.has(other)
+          and not still_read.has(other)
+          and not edited.has(other)
       }
     }
 
     if produced.has(name) { continue }
     match look(name) {
       none => gone.add(name)
-      some(found) => if found == fingerprint { untouched.push(name) } else { edited.push(name) }
+      some(found) if found != fingerprint => edited.push(name)
+      some(_) => if needed.has(name) { still_read.push(name) } else { untouched.push(name) }
     }
   }
 
   written.retain((name, _) => not gone.has(name))
   untouched.sort()
+  still_read.sort()
   edited.sort()
-  Leftovers { untouched, edited }
+  Leftovers { untouched, still_read, edited }
 }

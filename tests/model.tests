@@ -347,6 +347,14 @@ fn Project.restart(edit self) {
   @record = Record.from_bytes(@record.to_bytes())
 }
 
+fn Project.is_read(self, name: Str, retired: Task?) -> Bool {
+  Task.all.any(
+    task => task != retired
+      and @own(task).first() is some(latest)
+      and latest.reads.any(fact => fact.0 == name and fact.1 is not none)
+  )
+}
+
 fn Project.clean(edit self, retired: Task?) {
   tasks = Task.all.filter(task => task != retired).map(task => "{task.name}")
   products = @products.filter((task, _) => task != retired).values().flat_map(names => names)
@@ -358,11 +366,16 @@ fn Project.clean(edit self, retired: Task?) {
   found = @record.leftovers(tasks, name => look(@files, @trouble, name))
   @written.retain((name, _) => @files.has(name) or products.has(name))
   left = @written.keys().filter(name => not products.has(name)).sorted()
-  expect found.untouched == left.filter(name => @files[name] == @written[name])
+  as_written = left.filter(name => @files[name] == @written[name])
+  expect found.untouched == as_written.filter(name => not @is_read(name, retired))
+  expect found.still_read == as_written.filter(name => @is_read(name, retired))
   expect found.edited == left.filter(name => @files[name] != @written[name])
 
   // No task makes a source, though `tidy` rewrites them.
-  expect (found.untouched + found.edited).all(name => name is not "a" | "b" | "c")
+  expect (found.untouched + found.still_read + found.edited).all(
+    name => name is not "a" | "b" | "c"
+  )
+  if not found.still_read.is_empty() { @answers.increment("still read") }
   for name in found.untouched {
     @answers.increment("leftover")
     set(edit @files, name, none)
@@ -471,7 +484,7 @@ test "it still agrees over a long and mostly calm life" {
   }
 
   project.expect_many(["skip", "restore", "several apply", "discarded", "contradicted", "leftover"])
-  project.expect_many(["ousted"])
+  project.expect_many(["ousted", "still read"])
 }
 
 test "it still agrees while several runs take turns" {
