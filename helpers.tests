@@ -12,8 +12,14 @@ pub fn contents(text: Str) -> Contents {
   contents
 }
 
-// Looks a name up in a world that's written as for `contents`.
-pub fn look_in(world: Str, name: Str) -> Fingerprint? { try contents(world).get(name) }
+pub data Unreadable {}
+
+// Looks a name up in a world that's written as for `contents`. It fails on a if that has "a=?".
+pub fn look_in(world: Str, name: Str) -> Fingerprint? {
+  found = try contents(world).get(name)
+  if found == "?" { fail Unreadable {} }
+  found
+}
 
 // Reads "a=1 a=2" as two copies of a.
 pub fn has_copy_in(copies: Str, name: Str, fingerprint: Str) -> Bool {

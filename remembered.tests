@@ -1,5 +1,5 @@
 import codec
-import ./helpers { change, contents, look_in, trace_of }
+import ./helpers { Unreadable, change, contents, look_in, trace_of }
 
 fn Record.run_of(
   edit self,
@@ -62,8 +62,6 @@ test "a run that's dropped stays unfinished" {
   expect record.ask("t", "a=1 out=X") == :run([:no_trace, :last_run(:unfinished)])
 }
 
-type Unreadable {}
-
 fn unreadable(_name: Str) -> Fingerprint? { fail Unreadable {} }
 
 test "a look that fails is passed on, and isn't taken to mean absent" {
@@ -73,6 +71,42 @@ test "a look that fails is passed on, and isn't taken to mean absent" {
   run = record.run_of("t", "b", "")
   expect record.finish(take run, unreadable) fails Unreadable {}
   expect record.traces("t") == [trace_of("r", "a", "")]
+}
+
+fn Record.why_run(edit self, task: Str, world: Str) -> Reasons {
+  :run(reasons) = @ask(task, world) else panic("it should have to run")
+  reasons
+}
+
+test "an input that can't be checked is a reason to run, which outlasts a restart" {
+  var record = Record.new()
+  record.ran("t", "page=1 inc=1 style=1", "out=1")
+  reasons = record.why_run("t", "page=2 inc=? style=2 out=1")
+  expect explain(reasons) == "input page changed; inc couldn't be checked; input style changed"
+  _ = record.start("t", "r", reasons)
+  expect Record.from_bytes(record.to_bytes()).why_last_ran("t") == reasons
+}
+
+test "an input that can't be checked doesn't block a new recipe" {
+  var record = Record.new()
+  record.ran("t", "inc=1", "")
+  expect record.preview("t", "s", unreadable, (_, _) => true) is :run(reasons)
+    and explain(reasons) == "its recipe changed; inc couldn't be checked"
+}
+
+test "an input that can't be checked isn't absent, and only rules out the traces that have it" {
+  var record = Record.new()
+  record.ran("t", "page=1", "out=1")
+  record.ran("t", "inc page=2", "out=2")
+  expect explain(record.why_run("t", "inc=? page=2 out=2")) == "inc couldn't be checked"
+  expect record.ask("t", "inc=? page=1 out=2") == :restore([change("out", "1", "2")])
+}
+
+test "an output that can't be checked is neither skipped nor restored" {
+  var record = Record.new()
+  record.ran("t", "page=1", "out=1")
+  expect explain(record.why_run("t", "page=1 out=?")) == "out couldn't be checked"
+  expect record.ask("t", "page=1 out=1") == :skip
 }
 
 test "a has_copy that fails is passed on, and changes nothing" {
