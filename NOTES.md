@@ -17,6 +17,7 @@
 7. Restarting changes no answer, and a damaged record is refused.
 8. Once a forced run is recorded, no earlier trace whose recipe and inputs still matched is ever used again.
 9. Nothing that a listed task still reads is called `untouched`.
+10. A task is never skipped or restored on the strength of something that couldn't be checked.
 
 ## Other rules that a user would notice
 - A skip by any trace is preferred to a restore. Among equals, the trace that was used most recently wins.

@@ -35,10 +35,22 @@ pub fn decide_in(world: World, edit record: Record, task: Str, recipe: Str) -> D
     }
   }
 
+  // Whatever can't be looked at, there's an answer.
+  claim if world.unreadable_copies.is_empty() { succeeds }
+
+  // The harm that rule 10 guards against: that answer takes something on trust.
+  claim if succeeds and result is not :run(_) {
+    record.traces(task).first() is some(used) and every name in world.unreadable {
+      not used.inputs.has(name) and not used.outputs.has(name)
+    }
+  }
+
   record.decide(task, recipe, name => world.look(name), (name, it) => world.has_copy(name, it))
 }
 
 pub fn preview_in(world: World, record: Record, task: Str, recipe: Str) -> Decision {
+  claim if world.unreadable_copies.is_empty() { succeeds }
+
   record.preview(task, recipe, name => world.look(name), (name, it) => world.has_copy(name, it))
 }
 
