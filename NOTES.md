@@ -4,7 +4,7 @@
 - **Is a task that rewrites its own input "a run whose inputs changed midway"?** We say yes, since that's the safer reading. Such a run isn't recorded, so a formatter reruns until it has nothing to change. A task that looks for its lock file, makes it and removes it, or that reads its output, removes it and writes the same again, is never recorded at all. The alternative is to judge only its last write.
 - **Who keeps the content that a restore puts back?** The spec only speaks of fingerprints, so the caller does. It says which outputs it has a copy of, and a task is rerun if a needed copy is gone.
 - **Does "explains every rerun across program restarts" ask for a log of all past runs?** We say no. Every answer to run comes with its reasons, whether or not the program has restarted, and the record keeps the reasons for each task's latest run.
-- **Should `decide` fail if `look` fails on an input that only a past run read?** It does, even when it already knows that the task must run, since it looks at every input of the latest trace to give its reasons. So if a page stops including a file, which is then made unreadable, the task is stuck until it's forced or forgotten. The alternative is to run it, with a reason that says the input couldn't be checked. In the same way, one unreadable leftover makes `leftovers` fail until it's disowned.
+- **Should a name that couldn't be checked be given twice, if it's both an input of the latest trace and an output of an older one that applies?** It is, once in each place, as the ticket's words have it. The alternative is to give only the first.
 - **Should a forgotten task that's still passed to `leftovers` keep its outputs?** It doesn't, so a tool that forgets a task and then cleans up removes them before they're made again. The alternative is for `forget` to drop only the traces.
 
 ## Rules that must always hold
@@ -21,7 +21,8 @@
 
 ## Other rules that a user would notice
 - A skip by any trace is preferred to a restore. Among equals, the trace that was used most recently wins.
-- A rerun's reasons are every difference in recipe and inputs from the trace that was used most recently, then the outputs that stopped a restore, and then how the last run ended if it left no trace. That ending is no longer mentioned once the task is skipped, restored or recorded.
+- A rerun's reasons are every difference in recipe and inputs from the trace that was used most recently, then the outputs that stopped a restore in the most recent trace that applies, and then how the last run ended if it left no trace. That ending is no longer mentioned once the task is skipped, restored or recorded.
+- A name that couldn't be checked is a reason in its place among those inputs or outputs. `look`'s failure isn't kept, and the name is tried again at the next call.
 - If runs of one task overlap, its "last run" is the one that started or ended most recently.
 - A restore overwrites an output that a person has edited, as a rerun would.
 - A new trace replaces an older one with the same recipe and inputs. A failed, discarded or unfinished run leaves the older traces usable, even if it was forced.

@@ -61,7 +61,7 @@ fn main() {
     tmp/demo tmp/site      # a.txt: skipped
 
 ## Calls
-`look(name)` is your function that returns a name's present fingerprint, or none if it's absent. If it can't tell, it should fail, and the failure is passed on. `has_copy(name, fingerprint)` says whether you could put that output back. If you keep no copies, return false.
+`look(name)` is your function that returns a name's present fingerprint, or none if it's absent. If it can't tell, it should fail. In `decide` and `preview`, that name then matches nothing, not even absence, and a reason says that it couldn't be checked. `finish` and `leftovers` pass the failure on. `has_copy(name, fingerprint)` says whether you could put that output back. If you keep no copies, return false. Its failure is passed on.
 
 | Call | What it does |
 |-|-|
@@ -82,7 +82,7 @@ fn main() {
 ## What's up to you
 - Report every input, and put whatever else affects the result, such as options and the tool's version, in the recipe.
 - Fingerprint the very bytes that the task read. Otherwise a change that's undone before `finish` can't be noticed.
-- Have `look` answer for a name that has become a folder, or whose folder has become a file. It's asked about names that only past runs used, and if it fails, so does the call, every time.
+- Have `look` answer for a name that has become a folder, or whose folder has become a file. It's asked about names that only past runs used, and no trace that has one is used while it fails.
 - Report an output even if you didn't rewrite it because it was already right, or it becomes a leftover.
 - A run that reads a name and then changes it isn't recorded. If that's just its lock file or its old output, and the result can't depend on it, leave that read out.
 - Spell each name one way, since `./a` and `a` are different names, and decide a task after those whose outputs it reads.
@@ -92,9 +92,10 @@ fn main() {
 ## What's proved
 **Deciding**
 - A task is skipped exactly when its recipe, inputs and outputs all match one recorded trace. A trace that found something absent is never used while that thing is there.
-- Otherwise it's restored exactly when some trace's recipe and inputs match, and `has_copy` says yes to each of its outputs that needs a copy. The restore lists that trace's differing outputs, and no others. Of several traces that would do, `decide` uses the most recent.
-- An answer to run has at least one reason, and each is true. None is left out: a changed recipe or input since the latest trace, an output with no copy in the most recent trace that applies, or a last run that left no trace.
-- If `decide` fails or says to run, it changes nothing.
+- Otherwise it's restored exactly when some trace's recipe and inputs match, each of its outputs could be checked, and `has_copy` says yes to each that needs a copy. The restore lists that trace's differing outputs, and no others. Of several traces that would do, `decide` uses the most recent.
+- An answer to run has at least one reason, and each is true. None is left out: a changed recipe, an input of the latest trace that changed or couldn't be checked, an output that has no copy or couldn't be checked in the most recent trace that applies, or a last run that left no trace.
+- A task is never skipped or restored by a trace that has an input or an output on which `look` fails.
+- `decide` and `preview` only fail if `has_copy` can. If `decide` fails or says to run, it changes nothing.
 
 **Recording**
 - A run is recorded exactly when none of its reports contradicts an earlier one, and no input differs at `finish`. So one that nothing disturbs is recorded, and its task is then skipped.
@@ -117,13 +118,13 @@ fn main() {
 ## What's only tested
 tests/model.tests compares the package with a plain model, through edits, failures, restarts, overlapping runs and every call above. Its tasks remove, share and rewrite files, and its `look` and `has_copy` sometimes fail. It and the example tests are all that check these:
 - A skip or a restore leaves the files as a fresh run would, if the task reports all that it reads.
-- The order of reasons, changes and leftovers, and that none is listed twice.
-- `decide` looks at each name at most once, and a failure of `look` or `has_copy` is never ignored.
+- The order of reasons, changes and leftovers, and that none is listed twice, unless a name that couldn't be checked is both an input and an output.
+- `decide` looks at each name at most once, even if that fails. A failure of `has_copy`, or of `look` in `finish`, is always passed on.
 - `preview` picks the same trace as `decide`, when several could be restored.
 - A discarded run names every input that changed.
 - `traces` and `why_last_ran` report what's stored, which the claims rely on, and `tasks` lists every task.
 - The default of 8 traces, and the words of `explain`.
-- The checksum notices a record that's cut short, added to or has a bit wrong, and the first version's records still load.
+- The checksum notices a record that's cut short, added to or has a bit wrong, and earlier versions' records still load.
 - The demo, on a simulated disk.
 
 Loading checks at run time that each task is down as producing the outputs of its latest trace, and refuses the record as `:incompatible` if not.

@@ -1,6 +1,8 @@
 // Chooses the trace that saves a task from running, or works out why there's none.
 import ./reason { Reason }
-import ./trace { Change, Fingerprint, Survey, Trace, finds, finds_all, is_change_of }
+import ./trace {
+  Change, Fingerprint, Mismatch, Survey, Trace, finds, finds_all, is_change_of, is_mismatch_of,
+}
 
 // `at` is the position of the trace that was chosen.
 pub type Choice = skip(at: Size) | restore(at: Size, changes: List<Change>) | run(List<Reason>)
@@ -43,6 +45,22 @@ pub spec fn can_put_back<E>(
   if recorded is some(wanted) { has_copy(name, wanted) returns true }
 }
 
+pub spec fn can_fail<E>(has_copy: fn(Str, Str) -> Bool fails E) -> Bool {
+  any name: Text {
+    any fingerprint: Text { has_copy(name, fingerprint) fails }
+  }
+}
+
+// Says that an output is no bar to a restore: it could be checked, and is right or can be put back.
+spec fn is_settled<E>(
+  name: Str,
+  recorded: Fingerprint?,
+  look: fn(Str) -> Fingerprint? fails E,
+  has_copy: fn(Str, Str) -> Bool fails E,
+) -> Bool {
+  look(name) returns found and (found == recorded or can_put_back(has_copy, name, recorded))
+}
+
 // Says that a trace would do once its outputs were put back, and that the caller could do that.
 pub spec fn is_restorable<E>(
   trace: Trace,
@@ -50,25 +68,30 @@ pub spec fn is_restorable<E>(
   look: fn(Str) -> Fingerprint? fails E,
   has_copy: fn(Str, Str) -> Bool fails E,
 ) -> Bool {
-  is_repeated(trace, recipe, look) and every name, recorded in trace.outputs {
-    finds(look, name, recorded) or can_put_back(has_copy, name, recorded)
+  is_repeated(trace, recipe, look)
+    and every name, recorded in trace.outputs { is_settled(name, recorded, look, has_copy) }
+}
+
+// Says that a restore can't mend a mismatch: the caller has no copy, or it couldn't be checked.
+spec fn is_beyond_repair<E>(mismatch: Mismatch, has_copy: fn(Str, Str) -> Bool fails E) -> Bool {
+  if mismatch is :changed(change) {
+    change.recorded is some(wanted) and has_copy(change.name, wanted) returns false
   }
 }
 
-// Says that a change is to an output of the first trace that would otherwise do, and that the
-// caller has no copy of it.
+// Says that a mismatch is in an output of the first trace that would otherwise do, and that a
+// restore can't mend it.
 pub spec fn is_lost<E>(
-  change: Change,
+  mismatch: Mismatch,
   traces: [Trace],
   recipe: Str,
   look: fn(Str) -> Fingerprint? fails E,
   has_copy: fn(Str, Str) -> Bool fails E,
 ) -> Bool {
-  change.recorded is some(wanted)
-    and has_copy(change.name, wanted) returns false
-    and any at in 0..traces.size {
-      is_first_repeated(traces, at, recipe, look) and is_change_of(change, traces[at].outputs, look)
-    }
+  is_beyond_repair(mismatch, has_copy) and any at in 0..traces.size {
+    is_first_repeated(traces, at, recipe, look)
+      and is_mismatch_of(mismatch, traces[at].outputs, look)
+  }
 }
 
 spec fn is_first_repeated<E>(
@@ -94,7 +117,10 @@ pub spec fn is_borne_out<E>(
     :no_trace => traces.is_empty()
     :recipe_changed => traces.size > 0 and traces[0].recipe != recipe
     :input_changed(change) => traces.size > 0 and is_change_of(change, traces[0].inputs, look)
-    :output_lost(change) => is_lost(change, traces, recipe, look, has_copy)
+    :output_lost(change) => is_lost(:changed(change), traces, recipe, look, has_copy)
+    :unchecked(name) => (traces.size > 0
+        and is_mismatch_of(:unchecked(name), traces[0].inputs, look))
+      or is_lost(:unchecked(name), traces, recipe, look, has_copy)
     :last_run(_) | :forced => false
   }
 }
@@ -116,20 +142,22 @@ pub spec fn is_complete<E>(
     and every at in 0..traces.size {
       if is_first_repeated(traces, at, recipe, look) {
         every name, recorded in traces[at].outputs {
-          finds(look, name, recorded)
-            or can_put_back(has_copy, name, recorded)
-            or names_output(reasons, name)
+          is_settled(name, recorded, look, has_copy) or names_output(reasons, name)
         }
       }
     }
 }
 
 spec fn names_input(reasons: [Reason], name: Str) -> Bool {
-  any reason in reasons { reason is :input_changed(change) and change.name == name }
+  any reason in reasons {
+    (reason is :input_changed(change) and change.name == name) or reason == :unchecked(name)
+  }
 }
 
 spec fn names_output(reasons: [Reason], name: Str) -> Bool {
-  any reason in reasons { reason is :output_lost(change) and change.name == name }
+  any reason in reasons {
+    (reason is :output_lost(change) and change.name == name) or reason == :unchecked(name)
+  }
 }
 
 // The traces are in order of preference, but any skip is better than a restore.
@@ -139,6 +167,7 @@ pub fn choose<E>(
   look: fn(Str) -> Fingerprint? fails E,
   has_copy: fn(Str, Str) -> Bool fails E,
 ) -> Choice fails E {
+  claim if fails { can_fail(has_copy) }
   claim if succeeds {
     match result {
       :skip(at) => at < traces.size and is_up_to_date(traces[at], recipe, look)
@@ -180,52 +209,64 @@ pub fn choose<E>(
     }
   }
 
-  var lost = List<Change>()
+  var lost = List<Mismatch>()
   for at, trace in traces {
-    invariant finds_all(look, survey.seen)
+    invariant survey.agrees_with(look)
     invariant lost.is_empty()
       == every newer in 0..at { not is_repeated(traces[newer], recipe, look) }
     invariant every newer in traces[..at] { not is_restorable(newer, recipe, look, has_copy) }
-    invariant every change in lost { is_lost(change, traces, recipe, look, has_copy) }
+    invariant every mismatch in lost { is_lost(mismatch, traces, recipe, look, has_copy) }
     invariant every first in 0..at {
       if is_first_repeated(traces, first, recipe, look) {
         every name, recorded in traces[first].outputs {
-          finds(look, name, recorded)
-            or can_put_back(has_copy, name, recorded)
-            or any change in lost { change.name == name }
+          is_settled(name, recorded, look, has_copy)
+            or any mismatch in lost { mismatch.name() == name }
         }
       }
     }
 
     if not applies(edit survey, trace, recipe, look) { continue }
-    changes = survey.changes(trace.outputs, look)
-    missing = without_copy(changes, has_copy)
-    if missing.is_empty() { return :restore(at, changes) }
-    if lost.is_empty() { lost = missing }
+    mismatches = survey.mismatches(trace.outputs, look)
+    unmendable = beyond_repair(mismatches, has_copy)
+    if unmendable.is_empty() { return :restore(at, changes_among(mismatches)) }
+    if lost.is_empty() { lost = unmendable }
   }
 
-  :run(reasons_for(latest.recipe != recipe, survey.changes(latest.inputs, look), lost))
+  :run(reasons_for(latest.recipe != recipe, survey.mismatches(latest.inputs, look), lost))
 }
 
-fn reasons_for(is_new_recipe: Bool, changed: [Change], lost: [Change]) -> List<Reason> {
-  claim result.size == changed.size + lost.size + if is_new_recipe { 1 } else { 0 }
+fn reasons_for(is_new_recipe: Bool, inputs: [Mismatch], lost: [Mismatch]) -> List<Reason> {
+  claim result.size == inputs.size + lost.size + if is_new_recipe { 1 } else { 0 }
   claim every reason in result {
     match reason {
       :recipe_changed => is_new_recipe
-      :input_changed(change) => changed.has(change)
-      :output_lost(change) => lost.has(change)
+      :input_changed(change) => inputs.has(:changed(change))
+      :output_lost(change) => lost.has(:changed(change))
+      :unchecked(name) => inputs.has(:unchecked(name)) or lost.has(:unchecked(name))
       :no_trace | :last_run(_) | :forced => false
     }
   }
 
   claim if is_new_recipe { result.has(:recipe_changed) }
-  claim every change in changed { names_input(result, change.name) }
-  claim every change in lost { names_output(result, change.name) }
+  claim every mismatch in inputs { names_input(result, mismatch.name()) }
+  claim every mismatch in lost { names_output(result, mismatch.name()) }
 
   var reasons = List<Reason>()
   if is_new_recipe { reasons.push(:recipe_changed) }
-  for change in changed { reasons.push(:input_changed(change)) }
-  for change in lost { reasons.push(:output_lost(change)) }
+  for mismatch in inputs {
+    reasons.push(match mismatch {
+      :changed(change) => :input_changed(change)
+      :unchecked(name) => :unchecked(name)
+    })
+  }
+
+  for mismatch in lost {
+    reasons.push(match mismatch {
+      :changed(change) => :output_lost(change)
+      :unchecked(name) => :unchecked(name)
+    })
+  }
+
   reasons
 }
 
@@ -235,26 +276,35 @@ fn applies<E>(
   trace: Trace,
   recipe: Str,
   look: fn(Str) -> Fingerprint? fails E,
-) -> Bool fails E {
+) -> Bool {
   trace.recipe == recipe and survey.matches(trace.inputs, look)
 }
 
 // An output that was recorded as absent is restored by removing it, which needs no copy.
-fn without_copy<E>(changes: [Change], has_copy: fn(Str, Str) -> Bool fails E) -> List<Change>
-    fails E {
+fn beyond_repair<E>(
+  mismatches: [Mismatch],
+  has_copy: fn(Str, Str) -> Bool fails E,
+) -> List<Mismatch> fails E {
+  claim if fails { can_fail(has_copy) }
   claim if succeeds {
-    every change in result {
-      changes.has(change)
-        and change.recorded is some(wanted)
-        and has_copy(change.name, wanted) returns false
+    every mismatch in result {
+      mismatches.has(mismatch) and is_beyond_repair(mismatch, has_copy)
     }
   }
 
   claim if succeeds {
-    every change in changes {
-      result.has(change) or can_put_back(has_copy, change.name, change.recorded)
+    every mismatch in mismatches {
+      result.has(mismatch)
+        or (mismatch is :changed(change) and can_put_back(has_copy, change.name, change.recorded))
     }
   }
 
-  changes.filter(change => change.recorded is some(wanted) and not has_copy(change.name, wanted))
+  mismatches.filter(mismatch => match mismatch {
+    :changed(change) => change.recorded is some(wanted) and not has_copy(change.name, wanted)
+    :unchecked(_) => true
+  })
+}
+
+fn changes_among(mismatches: [Mismatch]) -> List<Change> {
+  mismatches.filter_map(mismatch => if mismatch is :changed(change) { change } else { none })
 }

@@ -69,3 +69,31 @@ test "a rerun gives every difference from the latest trace, and why an older one
     :output_lost(change("out", "X", "Y")),
   ])
 }
+
+test "an output that can't be checked has its place among the lost ones" {
+  trace = trace_of("r", "", "x=X y=Y removed w=W z=Z")
+  expect choice([trace], "r", "y=? removed=?", "y=Y w=W") == :run([
+    :output_lost(change("x", "X", none)),
+    :unchecked("y"),
+    :unchecked("removed"),
+    :output_lost(change("z", "Z", none)),
+  ])
+}
+
+test "an output that can't be checked only rules out the traces that have it" {
+  traces = [trace_of("r", "a=1", "x=X"), trace_of("r", "b=1", "y=Y")]
+  expect choice(traces, "r", "a=1 b=1 x=? y=Y", "x=X y=Y") == :skip(1)
+  expect choice(traces, "r", "a=1 b=1 x=?", "x=X y=Y") == :restore(1, [change("y", "Y", none)])
+  expect choice(traces, "r", "a=1 b=1 x=? y=?", "x=X y=Y") == :run([:unchecked("x")])
+}
+
+test "what only an older trace read isn't a reason, even if it can't be checked" {
+  expect choice([trace_of("r", "a=2", ""), trace_of("r", "inc=1 a=1", "")], "r", "a=1 inc=?")
+    == :run([:input_changed(change("a", "2", "1"))])
+}
+
+test "a name that can't be checked is given both as an input and as an output, if it's both" {
+  traces = [trace_of("r", "lock=1 a=2", ""), trace_of("r", "a=1", "lock=1")]
+  expect choice(traces, "r", "a=1 lock=?")
+    == :run([:unchecked("lock"), :input_changed(change("a", "2", "1")), :unchecked("lock")])
+}

@@ -14,6 +14,7 @@ pub type Reason =
   | output_lost(Change)  // A trace would do, but this output differs and the caller has no copy.
   | last_run(Setback)
   | forced
+  | unchecked(Text)  // `look` failed on this input, or on this output of a trace that would do.
 
 pub type Reasons = List<Reason> where not it.is_empty()
 
@@ -35,6 +36,7 @@ pub Reason is Shown {
         "during its last run, {changes.map(change => "{change}").join(" and ")}"
       }
       :forced => "it was forced"
+      :unchecked(name) => "{replace_control_chars(name)} couldn't be checked"
     }
   }
 }

@@ -18,4 +18,5 @@ test "an explanation stays on one line, whatever a name holds" {
   expect explain([:input_changed(odd), :output_lost(odd), :last_run(:inputs_changed([odd]))])
     == "input a\u{fffd}é changed; output a\u{fffd}é isn't as recorded, and there's no copy to restore; "
       + "during its last run, a\u{fffd}é changed"
+  expect explain([:unchecked(odd.name)]) == "a\u{fffd}é couldn't be checked"
 }

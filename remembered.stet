@@ -3,14 +3,15 @@
 // mean.
 //
 // Several calls take a `look`, which returns the fingerprint that a name has now, or none if it's
-// absent. If it can't tell, it should fail, and its failure is passed on.
+// absent. If it can't tell, it should fail, and each call says what it makes of that.
 
 pub module
 
 import bytes { Bytes }
 import ./checksum
 import ./choice {
-  Choice, choose, is_borne_out, is_complete, is_repeated, is_restorable, is_up_to_date, restores,
+  Choice, can_fail, choose, is_borne_out, is_complete, is_repeated, is_restorable, is_up_to_date,
+  restores,
 }
 import ./history { History, kept }
 import ./reason
@@ -203,7 +204,8 @@ spec fn Record.setback(self, task: Str) -> Setback? {
 
 // Decides what to do about a task, and notes which trace a skip or a restore uses. `recipe` is the
 // fingerprint of how the task is done, such as its command, options and tool's version.
-// `has_copy(name, fingerprint)` says whether the caller could put that output back.
+// `has_copy(name, fingerprint)` says whether the caller could put that output back, and its failure
+// is passed on. A name on which `look` fails matches nothing, so no trace that has it is used.
 pub fn Record.decide<E>(
   edit self,
   task: Str,
@@ -214,6 +216,7 @@ pub fn Record.decide<E>(
   spec past = (old self).traces(task)
 
   claim if succeeds { (old self).justifies(result, task, recipe, look, has_copy) }
+  claim if fails { can_fail(has_copy) }
   claim if fails or result is :run(_) { identical(self, old self) }
   claim @differs_only_in(task, old self) and @why_last_ran(task) == (old self).why_last_ran(task)
 
@@ -261,6 +264,7 @@ pub fn Record.preview<E>(
   has_copy: fn(Str, Str) -> Bool fails E,
 ) -> Decision fails E {
   claim if succeeds { @justifies(result, task, recipe, look, has_copy) }
+  claim if fails { can_fail(has_copy) }
 
   @decision(task, choose(@traces(task), recipe, look, has_copy))
 }

@@ -64,10 +64,10 @@ test "a run that's dropped stays unfinished" {
 
 fn unreadable(_name: Str) -> Fingerprint? { fail Unreadable {} }
 
-test "a look that fails is passed on, and isn't taken to mean absent" {
+test "a look that fails isn't taken to mean absent, and finish passes it on" {
   var record = Record.new()
   record.ran("t", "a", "")
-  expect record.decide("t", "r", unreadable, (_, _) => true) fails Unreadable {}
+  expect record.decide("t", "r", unreadable, (_, _) => true) == :run([:unchecked("a")])
   run = record.run_of("t", "b", "")
   expect record.finish(take run, unreadable) fails Unreadable {}
   expect record.traces("t") == [trace_of("r", "a", "")]
@@ -501,4 +501,23 @@ test "a record that the first version saved still loads" {
     """
   expect Record.from_bytes(codec.from_hex(saved.replace("\n", "")) else panic("it's hex"))
     == busy_record()
+}
+
+test "a record that was saved before a name could be unchecked still has its reasons" {
+  saved = """
+    72656d656d62657265640a85e5524683ff092b0bb178624178415862417484fa787c79638527da66c08d94c044fa
+    c1570f83601fdf30da4e41314161e0c19fb783601fdf30da4ee041784158c1d1d7c0182fc0421d614178e0a103b1
+    7b2e9edde441726241614131624178415808
+    """
+  record = Record.from_bytes(codec.from_hex(saved.replace("\n", "")) else panic("it's hex"))
+  expect record.traces("t") == [trace_of("r", "a=1", "x=X")]
+  expect record.why_last_ran("t") is some(reasons)
+    and reasons == [
+      :no_trace,
+      :recipe_changed,
+      :input_changed(change("a", none, "1")),
+      :output_lost(change("x", "X", none)),
+      :last_run(:failed),
+      :forced,
+    ]
 }

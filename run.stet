@@ -1,6 +1,6 @@
 // Collects what a task reads and writes while it runs, and notices if its inputs change.
 import ./reason { Reasons }
-import ./trace { Change, Contents, Fingerprint, Survey, finds_all, is_change_of }
+import ./trace { Change, Contents, Fingerprint, changes_to, finds_all, is_change_of }
 
 // A run can't be copied, because a copy would miss the later reads, and finishing it would record a
 // trace that ignores those inputs.
@@ -125,7 +125,6 @@ pub fn changed_midway<E>(run: Run, look: fn(Str) -> Fingerprint? fails E) -> Lis
     }
   }
 
-  var survey = Survey.new()
-  since_read = survey.changes(run.inputs, look)
+  since_read = changes_to(run.inputs, look)
   run.conflicts.values() + since_read.filter(change => not run.conflicts.has(change.name))
 }

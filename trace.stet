@@ -32,6 +32,16 @@ pub Change is Shown {
   }
 }
 
+// Why a name doesn't match what was recorded. One that couldn't be checked matches nothing.
+pub type Mismatch = changed(Change) | unchecked(Text)
+
+pub spec fn Mismatch.name(self) -> Str {
+  match self {
+    :changed(change) => change.name
+    :unchecked(name) => name
+  }
+}
+
 // Says that a run left something under this name. What it removed doesn't count.
 pub spec fn leaves(outputs: Contents, name: Str) -> Bool { outputs.get(name) is some(some(_)) }
 
@@ -60,60 +70,26 @@ pub spec fn is_change_of<E>(
     and finds(look, change.name, change.found)
 }
 
-// Remembers the caller's answers during one decision. Traces share most of their names and a
-// fingerprint may be costly, so each name is looked at only when it's needed, and only once.
-pub type Survey { pub readonly seen: Contents }
-
-pub fn Survey.new() -> Survey { Survey { seen: Map() } }
-
-fn Survey.fingerprint<E>(
-  edit self,
-  name: Str,
-  look: fn(Str) -> Fingerprint? fails E,
-) -> Fingerprint? fails E {
-  claim if finds_all(look, old @seen) {
-    finds_all(look, @seen) and if succeeds { finds(look, name, result) }
-  }
-
-  if @seen.get(name) is some(known) { return known }
-  found = look(name)
-  @seen[name] = found
-  found
-}
-
-// Stops at the first difference, since a task may have chosen its later inputs by its earlier ones.
-pub fn Survey.matches<E>(
-  edit self,
+pub spec fn is_mismatch_of<E>(
+  mismatch: Mismatch,
   contents: Contents,
   look: fn(Str) -> Fingerprint? fails E,
-) -> Bool fails E {
-  claim if finds_all(look, old @seen) {
-    finds_all(look, @seen) and if succeeds { result == finds_all(look, contents) }
+) -> Bool {
+  match mismatch {
+    :changed(change) => is_change_of(change, contents, look)
+    :unchecked(name) => contents.has(name) and look(name) fails
   }
-
-  for name, recorded in contents {
-    if @fingerprint(name, look) != recorded { return false }
-  }
-
-  true
 }
 
-// Lists every difference, in the order of `contents`.
-pub fn Survey.changes<E>(
-  edit self,
-  contents: Contents,
-  look: fn(Str) -> Fingerprint? fails E,
-) -> List<Change> fails E {
-  claim if finds_all(look, old @seen) { finds_all(look, @seen) }
-  claim if finds_all(look, old @seen) and succeeds {
-    result.is_empty() == finds_all(look, contents)
-  }
-
-  claim if finds_all(look, old @seen) and succeeds {
+// Lists every difference, in the order of `contents`. A failure of `look` is passed on.
+pub fn changes_to<E>(contents: Contents, look: fn(Str) -> Fingerprint? fails E) -> List<Change>
+    fails E {
+  claim if succeeds { result.is_empty() == finds_all(look, contents) }
+  claim if succeeds {
     every change in result { is_change_of(change, contents, look) }
   }
 
-  claim if finds_all(look, old @seen) and succeeds {
+  claim if succeeds {
     every name, recorded in contents {
       finds(look, name, recorded) or any change in result { change.name == name }
     }
@@ -121,9 +97,91 @@ pub fn Survey.changes<E>(
 
   var changes = List<Change>()
   for name, recorded in contents {
-    found = @fingerprint(name, look)
+    found = look(name)
     if found != recorded { changes.push(Change { name, recorded, found }) }
   }
 
   changes
+}
+
+// What came of looking at a name.
+type Sighting = found(Fingerprint?) | failed
+
+spec fn Sighting.is_of<E>(self, name: Str, look: fn(Str) -> Fingerprint? fails E) -> Bool {
+  match self {
+    :found(found) => finds(look, name, found)
+    :failed => look(name) fails
+  }
+}
+
+// Remembers the caller's answers during one decision. Traces share most of their names and a
+// fingerprint may be costly, so each name is looked at only when it's needed, and only once, even
+// if that fails.
+pub type Survey { seen: Map<Text, Sighting> }
+
+pub fn Survey.new() -> Survey { Survey { seen: Map() } }
+
+pub spec fn Survey.agrees_with<E>(self, look: fn(Str) -> Fingerprint? fails E) -> Bool {
+  every name, sighting in @seen { sighting.is_of(name, look) }
+}
+
+fn Survey.sighting<E>(edit self, name: Str, look: fn(Str) -> Fingerprint? fails E) -> Sighting {
+  claim if (old self).agrees_with(look) { @agrees_with(look) and result.is_of(name, look) }
+
+  if @seen.get(name) is some(known) { return known }
+  sighting = Sighting.found(look(name)) catch _ { :failed }
+  @seen[name] = sighting
+  sighting
+}
+
+// Stops at the first mismatch, since a task may have chosen its later inputs by its earlier ones.
+pub fn Survey.matches<E>(
+  edit self,
+  contents: Contents,
+  look: fn(Str) -> Fingerprint? fails E,
+) -> Bool {
+  claim if (old self).agrees_with(look) {
+    @agrees_with(look) and result == finds_all(look, contents)
+  }
+
+  for name, recorded in contents {
+    if @sighting(name, look) is not :found(found) or found != recorded { return false }
+  }
+
+  true
+}
+
+// Lists every mismatch, in the order of `contents`.
+pub fn Survey.mismatches<E>(
+  edit self,
+  contents: Contents,
+  look: fn(Str) -> Fingerprint? fails E,
+) -> List<Mismatch> {
+  spec was_right = (old self).agrees_with(look)
+
+  claim if was_right {
+    @agrees_with(look) and result.is_empty() == finds_all(look, contents)
+  }
+
+  claim if was_right {
+    every mismatch in result { is_mismatch_of(mismatch, contents, look) }
+  }
+
+  claim if was_right {
+    every name, recorded in contents {
+      finds(look, name, recorded) or any mismatch in result { mismatch.name() == name }
+    }
+  }
+
+  var mismatches = List<Mismatch>()
+  for name, recorded in contents {
+    match @sighting(name, look) {
+      :found(found) => if found != recorded {
+        mismatches.push(:changed(Change { name, recorded, found }))
+      }
+      :failed => mismatches.push(:unchecked(name))
+    }
+  }
+
+  mismatches
 }

@@ -1,8 +1,7 @@
 import ./helpers { change, contents, look_in }
 
 fn changes(recorded: Str, world: Str) -> List<Change> {
-  var survey = Survey.new()
-  survey.changes(contents(recorded), name => look_in(world, name))
+  changes_to(contents(recorded), name => look_in(world, name))
 }
 
 expect changes("a=1 b", "a=1 c=3").is_empty()
@@ -30,4 +29,19 @@ test "a name is looked at once, and not at all after a difference" {
   }
 
   expect asked == ["a", "b", "c"]
+}
+
+test "a name that couldn't be checked matches nothing, and isn't looked at again" {
+  var survey = Survey.new(), looks = 0
+  for recorded in ["a=1", "a", "a="] {
+    mismatches = survey.mismatches(contents(recorded), name => {
+      looks += 1
+      look_in("a=?", name)
+    })
+
+    expect mismatches == [:unchecked("a")]
+    expect not survey.matches(contents(recorded), name => look_in(recorded, name))
+  }
+
+  expect looks == 1
 }

@@ -17,8 +17,8 @@ fn read_if_there(folder: Path, name: Str) -> List<u8>? {
   io.read("{folder}/{name}") catch io.Error { reason: :missing, .. } { return none }
 }
 
-// A folder or a pipe gets a fingerprint that no file has. Failing would stop every build, even when
-// only a past run used the name.
+// A folder or a pipe gets a fingerprint that no file has, since it's known not to be the file that
+// was recorded.
 fn look(folder: Path, name: Str) -> Fingerprint? {
   content = read_if_there(folder, name) catch io.Error { reason: :is_folder | :not_file, .. } {
     return "not a file"

@@ -1,3 +1,4 @@
+import file_details
 import system { FakeDisk, FakeStdout }
 
 with Fs, Disk, FileInfo, FileControl = FakeDisk.new()
@@ -15,6 +16,9 @@ fn built_once() {
   expect printed() == "a.txt: running, because no run of it is recorded\n"
   expect io.read_text("site/a.loud") == "HELLO"
 }
+
+// The file can still be written, and removed.
+fn make_unreadable(path: Path) { file_details.chmod(path, 0o200) }
 
 test "it skips, reruns when the header appears, and restores when that goes" {
   built_once()
@@ -57,6 +61,12 @@ test "a folder in a leftover's place is kept, and doesn't stop the others from b
   expect printed()
     == "a.loud: left over, but kept since it was edited\nb.loud: left over, and removed\n"
   expect io.list_names("site") == [".remembered", "a.loud"]
+}
+
+test "it runs again if it can't read its output" {
+  built_once()
+  make_unreadable("site/a.loud")
+  expect printed() == "a.txt: running, because a.loud couldn't be checked\n"
 }
 
 test "it doesn't restore from a damaged copy" {

@@ -123,23 +123,40 @@ fn content_of(value: Value) -> Str? {
 
 fn Project.own(self, task: Task) -> List<Past> { @past.filter(past => past.task == task) }
 
-fn Project.uncopied(self, past: Past) -> List<Change> {
-  differences(past.writes, @files)
-    .filter(change => change.recorded is some(wanted) and not @copies.has((change.name, wanted)))
+fn Project.can_check(self, name: Str) -> Bool {
+  @trouble is not :unreadable(file) or file.name != name
+}
+
+fn Project.matches(self, facts: Facts) -> Bool {
+  facts.all(fact => @can_check(fact.0)) and differences(facts, @files).is_empty()
+}
+
+fn Project.changed_inputs(self, past: Past) -> List<Reason> {
+  past.reads.filter_map(((name, recorded)) => {
+    if not @can_check(name) { return Reason.unchecked(name) }
+    found = @files.get(name)
+    if found == recorded { none } else { Reason.input_changed(Change { name, recorded, found }) }
+  })
+}
+
+fn Project.lost_outputs(self, past: Past) -> List<Reason> {
+  past.writes.filter_map(((name, recorded)) => {
+    if not @can_check(name) { return Reason.unchecked(name) }
+    found = @files.get(name)
+    if found == recorded or @copies.has((name, try recorded)) { return none }
+    Reason.output_lost(Change { name, recorded, found })
+  })
 }
 
 fn Project.fitting(self, task: Task, recipe: Recipe) -> List<Past> {
-  @own(task).filter(past => past.recipe == recipe and differences(past.reads, @files).is_empty())
+  @own(task).filter(past => past.recipe == recipe and @matches(past.reads))
 }
 
 // The past run that saves the task from running.
 fn Project.usable(self, task: Task, recipe: Recipe) -> Past? {
   fitting = @fitting(task, recipe)
-  if fitting.first_where(past => differences(past.writes, @files).is_empty()) is some(past) {
-    return past
-  }
-
-  fitting.first_where(past => @uncopied(past).is_empty())
+  if fitting.first_where(past => @matches(past.writes)) is some(past) { return past }
+  fitting.first_where(past => @lost_outputs(past).is_empty())
 }
 
 fn Project.expected(self, task: Task, recipe: Recipe) -> Decision {
@@ -151,15 +168,12 @@ fn Project.expected(self, task: Task, recipe: Recipe) -> Decision {
   var reasons = List<Reason>()
   if @own(task).first() is some(latest) {
     if latest.recipe != recipe { reasons.push(:recipe_changed) }
-    for change in differences(latest.reads, @files) { reasons.push(:input_changed(change)) }
+    reasons.extend(@changed_inputs(latest))
   } else {
     reasons.push(:no_trace)
   }
 
-  if @fitting(task, recipe).first() is some(past) {
-    for change in @uncopied(past) { reasons.push(:output_lost(change)) }
-  }
-
+  if @fitting(task, recipe).first() is some(past) { reasons.extend(@lost_outputs(past)) }
   if @setbacks.get(task) is some(setback) { reasons.push(setback) }
   :run(reasons)
 }
@@ -198,7 +212,7 @@ fn Project.note_use(edit self, run: Past) {
   @note_writes(run, reports: [])
 }
 
-// Returns none if the decision failed. It has to fail just when something that it asked did.
+// Returns none if the decision failed. It has to fail just when `has_copy` did.
 fn Project.decide(edit self, task: Task, recipe: Recipe) -> Decision? {
   before = @record.to_bytes()
   previewed: Decision? = @record.preview(
@@ -227,10 +241,12 @@ fn Project.decide(edit self, task: Task, recipe: Recipe) -> Decision? {
   }
 
   expect previewed == decided
-  expect (decided is none) == match @trouble {
-    :no_trouble => false
-    :unreadable(file) => looked.has(file.name)
-    :unreadable_copy(file) => checked.has(file.name)
+  expect (decided is none) == (@trouble is :unreadable_copy(file) and checked.has(file.name))
+  expect checked.all(name => @can_check(name))
+  if not looked.all(name => @can_check(name)) {
+    @answers.increment(
+      if decided is some(:run(_)) { "look failed" } else { "saved past a failed look" }
+    )
   }
 
   if decided is none { expect @record.to_bytes() == before }
@@ -244,10 +260,7 @@ fn Project.decide(edit self, task: Task, recipe: Recipe) -> Decision? {
 fn Project.build(edit self, task: Task, recipe: Recipe, mishap: Mishap) {
   expected = @expected(task, recipe)
   fresh = after_fresh_run(task, recipe, @files)
-  decided = @decide(task, recipe) else return @answers.increment(
-    if @trouble is :unreadable(_) { "look failed" } else { "has_copy failed" }
-  )
-
+  decided = @decide(task, recipe) else return @answers.increment("has_copy failed")
   expect decided == expected
   if @fitting(task, recipe).size > 1 { @answers.increment("several apply") }
   if expected is :run(reasons) { return @run(task, recipe, reasons, mishap) }
@@ -524,4 +537,19 @@ test "it still agrees when its caller trims it, and often can't answer it" {
 
   project.expect_many(["skip", "restore", "leftover", "look failed", "has_copy failed"])
   project.expect_many(["finish failed", "leftovers failed"])
+}
+
+// A careless task reads b or c, so one of its traces can do though another's input is unreadable.
+test "it still agrees while one file after another is unreadable" {
+  var project = Project { record: Record.new(first_limit) }, rng = random.new(4)
+  for _ in 0..20_000 {
+    file = pick(edit rng, File.all)
+    project.take_step(match rng.below(4) {
+      0 => :set_trouble(:unreadable(file))
+      1 => :change(file, pick(edit rng, Value.all))
+      else => :build(pick(edit rng, Task.all), :careless, :no_mishap)
+    })
+  }
+
+  project.expect_many(["skip", "restore", "look failed", "saved past a failed look"])
 }
