@@ -286,6 +286,13 @@ test "an edited leftover is listed apart, and can be disowned" {
   expect record.left([], "x=mine y=Y") == "y"
 }
 
+test "a leftover that can't be checked hides no others, and is still remembered" {
+  var record = Record.new()
+  record.ran("t", "", "x=1 y=1")
+  expect record.leftovers([], name => look_in("x=? y=1", name)).untouched == ["y"]
+  expect record.left([], "x=1 y=1") == "x y"
+}
+
 test "what an unrecorded run wrote is left over only once the task has done without it" {
   var record = Record.new()
   record.ran("t", "a=1", "x=X")

@@ -63,6 +63,19 @@ test "a folder in a leftover's place is kept, and doesn't stop the others from b
   expect io.list_names("site") == [".remembered", "a.loud"]
 }
 
+test "a leftover that it can't read is kept and named, and the others are removed" {
+  built_once()
+  io.save("site/b.txt", "world")
+  _ = printed()
+  for name in ["a.txt", "b.txt"] { io.remove("site/{name}") }
+  make_unreadable("site/a.loud")
+  expect printed()
+    == "a.loud: left over, but kept since it couldn't be checked\nb.loud: left over, and removed\n"
+  expect io.list_names("site") == [".remembered", "a.loud"]
+  file_details.chmod("site/a.loud", 0o600)
+  expect printed() == "a.loud: left over, and removed\n"
+}
+
 test "it runs again if it can't read its output" {
   built_once()
   make_unreadable("site/a.loud")
