@@ -16,7 +16,7 @@
 6. An output that a task still produces is never called a leftover, and nor is anything that no task wrote.
 7. Restarting changes no answer, and a damaged record is refused.
 8. Once a forced run is recorded, no earlier trace whose recipe and inputs still matched is ever used again.
-9. Nothing that a listed task still reads is called `untouched`.
+9. Nothing that a listed task still reads, or that couldn't be checked, is called `untouched`.
 10. A task is never skipped or restored on the strength of something that couldn't be checked.
 
 ## Other rules that a user would notice

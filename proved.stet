@@ -67,6 +67,12 @@ fn end_in(world: World, edit record: Record, take run: Run, is_abandoned: Bool) 
 }
 
 pub fn leftovers_in(world: World, edit record: Record, tasks: [Text]) -> Leftovers {
+  // Whatever can't be looked at, there's an answer. It neither offers that for removal nor loses
+  // track of it.
+  claim succeeds and every name in world.unreadable {
+    not result.untouched.has(name) and record.last_written(name) == (old record).last_written(name)
+  }
+
   // The harm that rule 9 guards against: a tool removes what's untouched, and a task that was up to
   // date no longer is.
   claim if succeeds {
