@@ -61,7 +61,7 @@ fn main() {
     tmp/demo tmp/site      # a.txt: skipped
 
 ## Calls
-`look(name)` is your function that returns a name's present fingerprint, or none if it's absent. If it can't tell, it should fail. In `decide` and `preview`, that name then matches nothing, not even absence, and a reason says that it couldn't be checked. `finish` and `leftovers` pass the failure on. `has_copy(name, fingerprint)` says whether you could put that output back. If you keep no copies, return false. Its failure is passed on.
+`look(name)` is your function that returns a name's present fingerprint, or none if it's absent. If it can't tell, it should fail. In `decide` and `preview`, that name then matches nothing, not even absence, and a reason says that it couldn't be checked. `leftovers` lists it as `unchecked`, and `finish` passes the failure on. `has_copy(name, fingerprint)` says whether you could put that output back. If you keep no copies, return false. Its failure is passed on.
 
 | Call | What it does |
 |-|-|
@@ -73,7 +73,7 @@ fn main() {
 | `run.wrote(name, fingerprint)` | Reports an output, with none if the task removed it. |
 | `finish(take run, look)` | Looks at the inputs again, and returns `:recorded` or `:discarded(changes)`. |
 | `abandon(take run)` | Ends a run that failed. |
-| `leftovers(tasks, look)` | Lists the outputs that none of `tasks` produces, in sorted lists: `untouched` ones are safe to remove, `still_read` ones are unchanged but one of `tasks` reads them, and `edited` ones were changed. Pass every task that exists, after the runs have ended. |
+| `leftovers(tasks, look)` | Lists the outputs that none of `tasks` produces, in sorted lists: `untouched` ones are safe to remove, `still_read` ones are unchanged but one of `tasks` reads them, `edited` ones were changed, and `look` failed on the `unchecked` ones. Pass every task that exists, after the runs have ended. |
 | `disown(name)` | Stops listing a leftover that you've removed, or that's meant to stay. |
 | `to_bytes()`, `Record.from_bytes(saved)` | Exports and loads the record. Loading fails with `:damaged` or `:incompatible`. |
 | `why_last_ran(task)`, `explain(reasons)` | Give the reasons for a task's latest run, and put reasons in words. |
@@ -105,7 +105,8 @@ fn main() {
 
 **Leftovers**
 - A name is listed only if a run reported writing it. What a listed task produces never is, whether that's in the trace that it used most recently, or was written since by a run that failed or was discarded. A forgotten task produces nothing until it runs again.
-- Every other output that's still there is listed, unless it has been disowned, removed by a task or found gone since it was last produced, or the task read something there that someone else had made. It's `edited` if it doesn't have the fingerprint that the record last noted for it. If it does, it's `still_read` when a listed task found it present as an input, in the trace that it used most recently, and otherwise it's `untouched`.
+- Every other output that's still there is listed, unless it has been disowned, removed by a task or found gone since it was last produced, or the task read something there that someone else had made. It's `unchecked` if `look` fails on it, and is then still remembered. Otherwise it's `edited` if it doesn't have the fingerprint that the record last noted for it. If it does, it's `still_read` when a listed task found it present as an input, in the trace that it used most recently, and otherwise it's `untouched`.
+- `leftovers` never fails, and what couldn't be checked is never `untouched`.
 - If a listed task's latest trace matches what's there, nothing that it read or wrote is `untouched`, so removing those leaves it up to date.
 - If a run reads a person's work and rewrites it, that doesn't make it an `untouched` leftover, even if the person made it during the run.
 

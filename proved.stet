@@ -223,7 +223,7 @@ pub fn leftovers_after_writing(
   is_abandoned: Bool,
   tasks: [Text],
 ) -> Leftovers {
-  claim if succeeds and tasks.has((old run).task) { not result.lists(name) }
+  claim if succeeds and tasks.has((old run).task) { not result.names().has(name) }
 
   run.wrote(name, fingerprint)
   end_in(world, edit record, take run, is_abandoned)

@@ -381,37 +381,26 @@ fn Record.note(edit self, run: Run, take setback: Setback) {
 
 // Lists the outputs that are still there, though none of `tasks` produces them. Pass every task
 // that exists, and not just those that were built this time. Call it after the runs have ended.
+// One on which `look` fails is listed as unchecked, and is still remembered.
 pub fn Record.leftovers<E>(
   edit self,
   tasks: [Text],
   look: fn(Str) -> Fingerprint? fails E,
-) -> Leftovers fails E {
-  claim if succeeds {
-    every name in result.untouched + result.still_read + result.edited {
-      (old @written).has(name) and every task in tasks {
-        not (@traces(task).first() is some(trace) and trace.outputs.get(name) is some(some(_)))
-      }
+) -> Leftovers {
+  claim every name in result.names() {
+    (old @written).has(name) and every task in tasks {
+      not (@traces(task).first() is some(trace) and trace.outputs.get(name) is some(some(_)))
     }
   }
 
-  claim if succeeds {
-    every name: Text {
-      if (old self).is_stray(name, tasks) {
-        sorts_out(
-          result,
-          @written,
-          name,
-          (old @written)[name],
-          (old self).is_read(name, tasks),
-          look,
-        )
-      } else {
-        passes_over(result, @written, name, old @written)
-      }
+  claim every name: Text {
+    if (old self).is_stray(name, tasks) {
+      sorts_out(result, @written, name, (old @written)[name], (old self).is_read(name, tasks), look)
+    } else {
+      passes_over(result, @written, name, old @written)
     }
   }
 
-  claim if fails { identical(self, old self) }
   claim identical(self, Record { ..old self, written: @written })
 
   sweep(edit @written, @produced_by(tasks), @outputs_read_by(tasks), look)

@@ -221,13 +221,14 @@ test "runs that overlap are each judged by their own reads" {
   expect record.ask("u", "b=1") == :skip
 }
 
-// The untouched leftovers come first. One that's still read is marked with a <, and an edited one
-// with a *.
+// The untouched leftovers come first. One that's still read is marked with a <, an edited one with
+// a *, and an unchecked one with a ?.
 fn Record.left(edit self, tasks: [Text], world: Str) -> Text {
   found = @leftovers(tasks, name => look_in(world, name))
-  (
-    found.untouched + found.still_read.map(name => "{name}<") + found.edited.map(name => "{name}*")
-  ).join(" ")
+  marked = found.still_read.map(name => "{name}<")
+    + found.edited.map(name => "{name}*")
+    + found.unchecked.map(name => "{name}?")
+  (found.untouched + marked).join(" ")
 }
 
 test "an output is left over when its task stops writing it, even if its trace is gone" {
@@ -289,8 +290,15 @@ test "an edited leftover is listed apart, and can be disowned" {
 test "a leftover that can't be checked hides no others, and is still remembered" {
   var record = Record.new()
   record.ran("t", "", "x=1 y=1")
-  expect record.leftovers([], name => look_in("x=? y=1", name)).untouched == ["y"]
+  expect record.left([], "x=? y=1") == "y x?"
   expect record.left([], "x=1 y=1") == "x y"
+}
+
+test "the unchecked leftovers are sorted, and have what's still read but not what's produced" {
+  var record = Record.new()
+  record.ran("retired", "", "z=1 x=1 y=1")
+  record.ran("t", "x=1", "y=1")
+  expect record.left(["t"], "x=? y=? z=?") == "x? z?"
 }
 
 test "what an unrecorded run wrote is left over only once the task has done without it" {

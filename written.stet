@@ -5,16 +5,15 @@ import ./trace { Contents, Fingerprint, finds }
 // The fingerprint that each output was last given.
 pub type Written = Map<Text, Fingerprint>
 
-// Outputs that are still there, though no task produces them. Each list is sorted.
+// Outputs that may still be there, though no task produces them. Each list is sorted.
 pub data Leftovers {
   untouched: List<Text>,   // These are just as a task left them, and no task reads them.
   still_read: List<Text>,  // These are just as a task left them, but some task needs them.
   edited: List<Text>,      // These were changed since, so they may hold someone's work.
+  unchecked: List<Text>,   // `look` failed on these, so they could be any of the above, or gone.
 }
 
-internal spec fn Leftovers.lists(self, name: Str) -> Bool {
-  @untouched.has(name) or @still_read.has(name) or @edited.has(name)
-}
+internal spec fn Leftovers.names(self) -> [Text] { @untouched + @still_read + @edited + @unchecked }
 
 // Says that `after` is `before` with one run's outputs noted, and nothing else.
 pub spec fn notes(
@@ -72,16 +71,27 @@ pub spec fn sorts_out<E>(
   is_read: Bool,
   look: fn(Str) -> Fingerprint? fails E,
 ) -> Bool {
-  look(name) returns found
-    and listed.untouched.has(name) == (found == fingerprint and not is_read)
-    and listed.still_read.has(name) == (found == fingerprint and is_read)
-    and listed.edited.has(name) == (found is not none and found != fingerprint)
-    and if found is none { not after.has(name) } else { after.get(name) == fingerprint }
+  is_listed_rightly(listed, name, fingerprint, is_read, look)
+    and if finds(look, name, none) { not after.has(name) } else { after.get(name) == fingerprint }
+}
+
+spec fn is_listed_rightly<E>(
+  listed: Leftovers,
+  name: Str,
+  fingerprint: Str,
+  is_read: Bool,
+  look: fn(Str) -> Fingerprint? fails E,
+) -> Bool {
+  is_as_written = look(name) returns some(found) and found == fingerprint
+  listed.untouched.has(name) == (is_as_written and not is_read)
+    and listed.still_read.has(name) == (is_as_written and is_read)
+    and listed.edited.has(name) == (look(name) returns some(_) and not is_as_written)
+    and listed.unchecked.has(name) == (look(name) fails)
 }
 
 // Says that a name is neither listed nor forgotten.
 pub spec fn passes_over(listed: Leftovers, after: Written, name: Str, before: Written) -> Bool {
-  not listed.lists(name) and after.get(name) == before.get(name)
+  not listed.names().has(name) and after.get(name) == before.get(name)
 }
 
 // Sorts out what was written but is no longer produced. It forgets what has since been removed, so
@@ -91,59 +101,53 @@ pub fn sweep<E>(
   produced: Set<Text>,
   needed: Set<Text>,
   look: fn(Str) -> Fingerprint? fails E,
-) -> Leftovers fails E {
-  claim if succeeds {
-    every name in result.untouched + result.still_read + result.edited {
-      (old written).has(name) and not produced.has(name)
-    }
-  }
-
+) -> Leftovers {
+  claim every name in result.names() { (old written).has(name) and not produced.has(name) }
   claim every name, _ in written { (old written).has(name) }
-  claim if fails { identical(written, old written) }
-  claim if succeeds {
-    every name: Text {
-      if (old written).has(name) and not produced.has(name) {
-        sorts_out(result, written, name, (old written)[name], needed.has(name), look)
-      } else {
-        passes_over(result, written, name, old written)
-      }
+  claim every name: Text {
+    if (old written).has(name) and not produced.has(name) {
+      sorts_out(result, written, name, (old written)[name], needed.has(name), look)
+    } else {
+      passes_over(result, written, name, old written)
     }
   }
 
-  var untouched = List<Text>(), still_read = List<Text>(), edited = List<Text>()
+  var listed = Leftovers { untouched: [], still_read: [], edited: [], unchecked: [] }
   var gone = Set<Text>()
   for name, fingerprint in written {
     // This one holds even if `look` uses ports.
-    invariant every other in untouched + still_read + edited {
-      written.has(other) and not produced.has(other)
-    }
+    invariant every other in listed.names() { written.has(other) and not produced.has(other) }
 
     invariant every other: Text {
       if written.has(other) and not produced.has(other) and not _rest.has(other) {
-        look(other) returns found
-          and gone.has(other) == (found is none)
-          and untouched.has(other) == (found == written[other] and not needed.has(other))
-          and still_read.has(other) == (found == written[other] and needed.has(other))
-          and edited.has(other) == (found is not none and found != written[other])
+        is_listed_rightly(listed, other, written[other], needed.has(other), look)
+          and gone.has(other) == finds(look, other, none)
       } else {
-        not gone.has(other)
-          and not untouched.has(other)
-          and not still_read.has(other)
-          and not edited.has(other)
+        not gone.has(other) and not listed.names().has(other)
       }
     }
 
     if produced.has(name) { continue }
-    match look(name) {
-      none => gone.add(name)
-      some(found) if found != fingerprint => edited.push(name)
-      some(_) => if needed.has(name) { still_read.push(name) } else { untouched.push(name) }
+    found = look(name) catch _ {
+      listed.unchecked.push(name)
+      continue
+    }
+
+    if found is none {
+      gone.add(name)
+    } else if found != fingerprint {
+      listed.edited.push(name)
+    } else if needed.has(name) {
+      listed.still_read.push(name)
+    } else {
+      listed.untouched.push(name)
     }
   }
 
   written.retain((name, _) => not gone.has(name))
-  untouched.sort()
-  still_read.sort()
-  edited.sort()
-  Leftovers { untouched, still_read, edited }
+  listed.untouched.sort()
+  listed.still_read.sort()
+  listed.edited.sort()
+  listed.unchecked.sort()
+  listed
 }

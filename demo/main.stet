@@ -89,6 +89,9 @@ fn build_all(edit record: Record, folder: Path) {
 
   leftovers = record.leftovers(sources, name => look(folder, name))
   for name in leftovers.edited { say(name, "left over, but kept since it was edited") }
+  for name in leftovers.unchecked {
+    say(name, "left over, but kept since it couldn't be checked")
+  }
 
   for name in leftovers.untouched {
     io.remove("{folder}/{name}")

@@ -371,23 +371,21 @@ fn Project.is_read(self, name: Str, retired: Task?) -> Bool {
 fn Project.clean(edit self, retired: Task?) {
   tasks = Task.all.filter(task => task != retired).map(task => "{task.name}")
   products = @products.filter((task, _) => task != retired).values().flat_map(names => names)
-  if @trouble is :unreadable(file) and @written.has(file.name) and not products.has(file.name) {
-    expect @record.leftovers(tasks, name => look(@files, @trouble, name)) fails Unreadable {}
-    return @answers.increment("leftovers failed")
-  }
-
   found = @record.leftovers(tasks, name => look(@files, @trouble, name))
-  @written.retain((name, _) => @files.has(name) or products.has(name))
-  left = @written.keys().filter(name => not products.has(name)).sorted()
+  strays = @written.keys().filter(name => not products.has(name)).sorted()
+  expect found.unchecked == strays.filter(name => not @can_check(name))
+  gone = strays.filter(name => @can_check(name) and not @files.has(name))
+  @written.retain((name, _) => not gone.has(name))
+  left = strays.filter(name => @can_check(name) and @files.has(name))
   as_written = left.filter(name => @files[name] == @written[name])
   expect found.untouched == as_written.filter(name => not @is_read(name, retired))
   expect found.still_read == as_written.filter(name => @is_read(name, retired))
   expect found.edited == left.filter(name => @files[name] != @written[name])
 
   // No task makes a source, though `tidy` rewrites them.
-  expect (found.untouched + found.still_read + found.edited).all(
-    name => name is not "a" | "b" | "c"
-  )
+  listed = found.untouched + found.still_read + found.edited + found.unchecked
+  expect listed.all(name => name is not "a" | "b" | "c")
+  if not found.unchecked.is_empty() { @answers.increment("unchecked leftover") }
   if not found.still_read.is_empty() { @answers.increment("still read") }
   for name in found.untouched {
     @answers.increment("leftover")
@@ -536,7 +534,7 @@ test "it still agrees when its caller trims it, and often can't answer it" {
   }
 
   project.expect_many(["skip", "restore", "leftover", "look failed", "has_copy failed"])
-  project.expect_many(["finish failed", "leftovers failed"])
+  project.expect_many(["finish failed", "unchecked leftover"])
 }
 
 // A careless task reads b or c, so one of its traces can do though another's input is unreadable.
