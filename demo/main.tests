@@ -98,6 +98,20 @@ test "it explains a failure the next time" {
   expect printed() == "a.txt: running, because no run of it is recorded; its last run failed\n"
 }
 
+test "it tells of a run that was discarded, and of no other" {
+  io.make_folders("site")
+  io.save("site/a.txt", "hello")
+
+  // The header is absent when the task reads it, and appears when the task writes its output.
+  file_details.make_symlink("a.loud", "site/header")
+  expect printed()
+    == "a.txt: running, because no run of it is recorded\n"
+      + "a.txt: its inputs changed as it ran, so build again\n"
+  io.remove("site/header")
+  expect printed()
+    == "a.txt: running, because no run of it is recorded; during its last run, header appeared\n"
+}
+
 test "a name with a line break is printed on one line" {
   io.make_folders("site")
   io.save("site/a\nb.txt", "hello")
