@@ -5,6 +5,10 @@ import remembered { Fingerprint, Record }
 // Every name has a fingerprint of SHA-256's length, which changes from one edition to the next.
 fn look(name: Str, edition: Int) -> Fingerprint? { "{edition} {name}".pad_end(64) }
 
+type Unreadable {}
+
+fn unreadable(_name: Str) -> Fingerprint? { fail Unreadable {} }
+
 fn input_of(task: Str, n: Int) -> Text { "src/{task}/{n}.txt" }
 
 fn build(edit record: Record, tasks: [Text], inputs: Int, edition: Int) -> Int {
@@ -55,6 +59,20 @@ fn try_project(task_count: Int, inputs: Int) {
   stage("skip by the latest trace", () => build(edit record, tasks, inputs, 7) == 0)
   stage("skip by the oldest trace", () => build(edit record, tasks, inputs, 0) == 0)
   stage("leftovers", () => record.leftovers([], name => look(name, 0)).untouched.size == task_count)
+  stage("no leftovers", () => record.leftovers(tasks, name => look(name, 0)).untouched.is_empty())
+  stage("unchecked leftovers", () => record.leftovers([], unreadable).unchecked.size == task_count)
+  stage("unchecked inputs", () => tasks.all(task => {
+    decision = record.decide(task, "r", unreadable, (_, _) => true) catch _ { return false }
+    decision is :run(reasons) and reasons.size == inputs
+  }))
+
+  // Only the last input is read, which leaves the most to compare with each older trace.
+  stage("forced runs", () => tasks.all(task => {
+    var run = record.start(task, "r")
+    last = input_of(task, inputs - 1)
+    run.read(last, look(last, 0))
+    record.finish(take run, name => look(name, 0)) is :recorded and record.traces(task).size == 8
+  }))
 }
 
 fn main() {
