@@ -1,11 +1,8 @@
 # Notes
 
 ## Open questions about the spec
-- **Is a task that rewrites its own input "a run whose inputs changed midway"?** We say yes, since that's the safer reading. Such a run isn't recorded, so a formatter reruns until it has nothing to change. A task that looks for its lock file, makes it and removes it, or that reads its output, removes it and writes the same again, is never recorded at all. The alternative is to judge only its last write.
-- **Who keeps the content that a restore puts back?** The spec only speaks of fingerprints, so the caller does. It says which outputs it has a copy of, and a task is rerun if a needed copy is gone.
-- **Does "explains every rerun across program restarts" ask for a log of all past runs?** We say no. Every answer to run comes with its reasons, whether or not the program has restarted, and the record keeps the reasons for each task's latest run.
 - **Should a name that couldn't be checked be given twice, if it's both an input of the latest trace and an output of an older one that applies?** It is, once in each place, as the ticket's words have it. The alternative is to give only the first.
-- **Should a forgotten task that's still passed to `leftovers` keep its outputs?** It doesn't, so a tool that forgets a task and then cleans up removes them before they're made again. The alternative is for `forget` to drop only the traces.
+- **Does a task "still read" what only its failed or discarded run has read?** We say no, as the ticket goes by the trace that it used most recently. So if a task starts to read a retired task's output, and that run fails, the output is still `untouched`. The alternative is to save such a run's inputs too.
 
 ## Rules that must always hold
 1. A task is skipped only when its recipe, inputs and outputs all match one recorded trace, and then it always is.
@@ -24,9 +21,13 @@
 - A rerun's reasons are every difference in recipe and inputs from the trace that was used most recently, then the outputs that stopped a restore in the most recent trace that applies, and then how the last run ended if it left no trace. That ending is no longer mentioned once the task is skipped, restored or recorded.
 - A name that couldn't be checked is a reason in its place among those inputs or outputs. `look`'s failure isn't kept, and the name is tried again at the next call.
 - If runs of one task overlap, its "last run" is the one that started or ended most recently.
+- Only the reasons for a task's latest run are kept.
+- The caller keeps the content for restores. A task is rerun if a copy that it needs is gone.
 - A restore overwrites an output that a person has edited, as a rerun would.
 - A new trace replaces an older one with the same recipe and inputs. A failed, discarded or unfinished run leaves the older traces usable, even if it was forced.
 - A run is forced if `:forced` is among the reasons that it was started for. The traces that it drops don't count toward the limit.
+- A run that started before a forced one, and is recorded after it, makes a newer trace like any other.
+- A run that changes its own input is discarded, even if that's its lock file, and even if it changes it back. So a formatter reruns until it has nothing to change.
 - What a run reads after writing it isn't an input. If it reads back differently, the run is discarded.
 - An output that changes between `wrote` and `finish` doesn't spoil the run. The next decision sees the difference.
 - An empty fingerprint isn't the same as absent.
@@ -35,5 +36,6 @@
 - Something that a task read and then rewrote doesn't become a leftover, unless a task had made it. A name that it only found absent is its own. If a read shows that someone made or changed a name during the run, nothing that the run writes to it is noted as a task's work.
 - A leftover that `leftovers` finds to be gone is forgotten, and so is an output that a run or a restore removes, until a task produces it again.
 - Two tasks may write the same name. It's left over only when neither produces it.
+- A forgotten task's outputs are leftovers, even if it's passed to `leftovers`.
 - A task that isn't passed to `leftovers` keeps its traces until it's forgotten.
 - An explanation shows each control character in a name as �, so that it stays on one line. A `Change` holds the name as it was given.

@@ -87,6 +87,7 @@ fn main() {
 - A run that reads a name and then changes it isn't recorded. If that's just its lock file or its old output, and the result can't depend on it, leave that read out.
 - Spell each name one way, since `./a` and `a` are different names, and decide a task after those whose outputs it reads.
 - `disown` each leftover that you remove. Otherwise a file that someone puts there before your next call of `leftovers` is taken for it.
+- To have a task done again, force it, by calling `start` with no reasons. Don't `forget` it, since that makes its outputs leftovers until it has run.
 - Save the record even if every task was skipped, since a skip can change which outputs are left over. To have a killed run explained as unfinished, save it after `start` too.
 
 ## What's proved
@@ -126,7 +127,7 @@ tests/model.tests compares the package with a plain model, through edits, failur
 - `traces` and `why_last_ran` report what's stored, which the claims rely on, and `tasks` lists every task.
 - The default of 8 traces, and the words of `explain`.
 - The checksum notices a record that's cut short, added to or has a bit wrong, and earlier versions' records still load.
-- The demo, on a simulated disk.
+- The demo, on a simulated disk, including its message for a discarded run.
 
 Loading checks at run time that each task is down as producing the outputs of its latest trace, and refuses the record as `:incompatible` if not.
 

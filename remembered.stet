@@ -451,7 +451,8 @@ pub fn Record.disown(edit self, name: Str) {
 // Lists every task that the record knows of.
 pub fn Record.tasks(self) -> List<Text> { @histories.keys().sorted() }
 
-// Drops a task's traces and reasons. Its outputs count as leftovers until it has run again.
+// Drops a task's traces and reasons. Its outputs count as leftovers until it has run again, so to
+// have it done again, force it instead.
 pub fn Record.forget(edit self, task: Str) {
   claim not @histories.has(task) and @differs_only_in(task, old self)
   claim identical(@written, old @written)
