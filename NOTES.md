@@ -1,8 +1,7 @@
 # Notes
 
 ## Open questions about the spec
-- **Should a name that couldn't be checked be given twice, if it's both an input of the latest trace and an output of an older one that applies?** It is, once in each place, as the ticket's words have it. The alternative is to give only the first.
-- **Does a task "still read" what only its failed or discarded run has read?** We say no, as the ticket goes by the trace that it used most recently. So if a task starts to read a retired task's output, and that run fails, the output is still `untouched`. The alternative is to save such a run's inputs too.
+- **Does a task "write" what only its failed or discarded run has removed?** We say no, as the ticket counts what such runs "have left", and the record doesn't keep their removals. So that name neither orders the task nor makes a clash. The alternative is to save those too.
 
 ## Rules that must always hold
 1. A task is skipped only when its recipe, inputs and outputs all match one recorded trace, and then it always is.
@@ -15,13 +14,16 @@
 8. Once a forced run is recorded, no earlier trace whose recipe and inputs still matched is ever used again.
 9. Nothing that a listed task still reads, or that couldn't be checked, is called `untouched`.
 10. A task is never skipped or restored on the strength of something that couldn't be checked.
+11. If I decide and carry out the tasks in a plan's order, each planned skip or restore is exactly the answer that I get, and each planned run that isn't forced is still needed, for those reasons at least. That supposes that each run changes only names that its step made unsettled, and nothing else changes, including the copies.
+12. No task comes before one that it needs in a plan, unless they share a cycle.
+13. Planning changes nothing in the record.
 
 ## Other rules that a user would notice
 - A skip by any trace is preferred to a restore. Among equals, the trace that was used most recently wins.
 - A rerun's reasons are every difference in recipe and inputs from the trace that was used most recently, then the outputs that stopped a restore in the most recent trace that applies, and then how the last run ended if it left no trace. That ending is no longer mentioned once the task is skipped, restored or recorded.
-- A name that couldn't be checked is a reason in its place among those inputs or outputs. `look`'s failure isn't kept, and the name is tried again at the next call.
+- A name that couldn't be checked is a reason once only, in its first place among those inputs and outputs. `look`'s failure isn't kept, and the name is tried again at the next call.
 - If runs of one task overlap, its "last run" is the one that started or ended most recently.
-- Only the reasons for a task's latest run are kept.
+- Only the reasons for a task's latest run are kept, just as `start` was given them.
 - The caller keeps the content for restores. A task is rerun if a copy that it needs is gone.
 - A restore overwrites an output that a person has edited, as a rerun would.
 - A new trace replaces an older one with the same recipe and inputs. A failed, discarded or unfinished run leaves the older traces usable, even if it was forced.
@@ -32,10 +34,25 @@
 - An output that changes between `wrote` and `finish` doesn't spoil the run. The next decision sees the difference.
 - An empty fingerprint isn't the same as absent.
 - A task produces the outputs of the trace that it used most recently, and whatever its failed or discarded runs have written since. What a run wrote is unknown if it's neither finished nor abandoned.
-- A task still reads the inputs that it found present in the trace that it used most recently, whatever fingerprint they had then. What only its older traces, or its failed or discarded runs, read doesn't count.
+- A task still reads the inputs that it found present in the trace that it used most recently, whatever fingerprint they had then. What only its older traces read doesn't count.
+- What only a failed or discarded run has read isn't "still read". So if a task starts to read a retired task's output, and that run fails, the output is still `untouched`.
 - Something that a task read and then rewrote doesn't become a leftover, unless a task had made it. A name that it only found absent is its own. If a read shows that someone made or changed a name during the run, nothing that the run writes to it is noted as a task's work.
 - A leftover that `leftovers` finds to be gone is forgotten, and so is an output that a run or a restore removes, until a task produces it again.
 - Two tasks may write the same name. It's left over only when neither produces it.
 - A forgotten task's outputs are leftovers, even if it's passed to `leftovers`.
 - A task that isn't passed to `leftovers` keeps its traces until it's forgotten.
 - An explanation shows each control character in a name as �, so that it stays on one line. A `Change` holds the name as it was given.
+
+### Plans
+- A plan has one step for each listed task. A list that repeats a task is refused before anything is looked at, naming the first entry that repeats an earlier one. Unlisted tasks play no part.
+- A task *reads* the inputs of the trace that it used most recently, absent ones too. It *writes* that trace's outputs, removals too, and whatever its failed or discarded runs have left since. It *needs* each other task that writes something that it reads.
+- Tasks are placed in listed order, but before each come those that it needs, in listed order and by the same rule.
+- Tasks that need each other, directly or through others, form a *cycle*. They're placed together, in listed order, as soon as any of them is due. Before them comes whatever else any of them needs, taken as one list in listed order. A task that reads its own output is no cycle.
+- A *clash* is a name that several tasks write, even with the same fingerprint. Clashes are sorted by name. Cycles, and the tasks of a cycle or a clash, are in the plan's order. Neither stops the plan.
+- Each task is judged as things will be after the earlier steps, whose restores count as done. Once a step is to run or wait, every name that its task writes, or has as an output in any trace, is *unsettled*. A trace is *ruled out* if its recipe differs, or an input that isn't unsettled doesn't match.
+- A step is the first of these that applies:
+  1. Run, if the task is forced, for that reason alone.
+  2. Skip, if a trace with no unsettled input or output matches in full.
+  3. Wait, if a trace that isn't ruled out has an unsettled input or output. It's for every earlier task that made any such name unsettled, even if another had already, once each and in the plan's order.
+  4. Restore or run, as `decide` would say, except that an unsettled input is never given as changed or as uncheckable.
+- A whole plan looks at each name once at most, even if that fails. It only asks for a copy in case 4, and passes on a failure to answer.
