@@ -120,7 +120,7 @@ fn main() {
 ## What's only tested
 tests/model.tests compares the package with a plain model, through edits, failures, restarts, overlapping runs and every call above. Its tasks remove, share and rewrite files, and its `look` and `has_copy` sometimes fail. It and the example tests are all that check these:
 - A skip or a restore leaves the files as a fresh run would, if the task reports all that it reads.
-- The order of reasons, changes and leftovers, and that none is listed twice, unless a name that couldn't be checked is both an input and an output.
+- The order of reasons, changes and leftovers, and that none is listed twice.
 - `decide` looks at each name at most once, even if that fails. A failure of `has_copy`, or of `look` in `finish`, is always passed on.
 - `preview` picks the same trace as `decide`, when several could be restored.
 - A discarded run names every input that changed.

@@ -235,8 +235,10 @@ pub fn choose<E>(
   :run(reasons_for(latest.recipe != recipe, survey.mismatches(latest.inputs, look), lost))
 }
 
+// A name that couldn't be checked may be both an input and an output, and is only given once.
 fn reasons_for(is_new_recipe: Bool, inputs: [Mismatch], lost: [Mismatch]) -> List<Reason> {
-  claim result.size == inputs.size + lost.size + if is_new_recipe { 1 } else { 0 }
+  claim result.size <= inputs.size + lost.size + if is_new_recipe { 1 } else { 0 }
+  claim every name: Text { result.count_of(:unchecked(name)) <= 1 }
   claim every reason in result {
     match reason {
       :recipe_changed => is_new_recipe
@@ -251,20 +253,20 @@ fn reasons_for(is_new_recipe: Bool, inputs: [Mismatch], lost: [Mismatch]) -> Lis
   claim every mismatch in inputs { names_input(result, mismatch.name()) }
   claim every mismatch in lost { names_output(result, mismatch.name()) }
 
-  var reasons = List<Reason>()
+  var reasons = List<Reason>(), unchecked = Set<Text>()
   if is_new_recipe { reasons.push(:recipe_changed) }
   for mismatch in inputs {
-    reasons.push(match mismatch {
-      :changed(change) => :input_changed(change)
-      :unchecked(name) => :unchecked(name)
-    })
+    match mismatch {
+      :changed(change) => reasons.push(:input_changed(change))
+      :unchecked(name) => if unchecked.add(name) { reasons.push(:unchecked(name)) }
+    }
   }
 
   for mismatch in lost {
-    reasons.push(match mismatch {
-      :changed(change) => :output_lost(change)
-      :unchecked(name) => :unchecked(name)
-    })
+    match mismatch {
+      :changed(change) => reasons.push(:output_lost(change))
+      :unchecked(name) => if unchecked.add(name) { reasons.push(:unchecked(name)) }
+    }
   }
 
   reasons

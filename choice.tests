@@ -92,8 +92,8 @@ test "what only an older trace read isn't a reason, even if it can't be checked"
     == :run([:input_changed(change("a", "2", "1"))])
 }
 
-test "a name that can't be checked is given both as an input and as an output, if it's both" {
+test "a name that can't be checked is given once, as an input, if it's also an output" {
   traces = [trace_of("r", "lock=1 a=2", ""), trace_of("r", "a=1", "lock=1")]
   expect choice(traces, "r", "a=1 lock=?")
-    == :run([:unchecked("lock"), :input_changed(change("a", "2", "1")), :unchecked("lock")])
+    == :run([:unchecked("lock"), :input_changed(change("a", "2", "1"))])
 }

@@ -109,6 +109,16 @@ test "an output that can't be checked is neither skipped nor restored" {
   expect record.ask("t", "page=1 out=1") == :skip
 }
 
+test "a name that can't be checked is given once, though two traces have it" {
+  var record = Record.new()
+  record.ran("t", "a=1", "x=1")
+  record.ran("t", "a=2 x=1", "y=1")
+  reasons = record.why_run("t", "a=1 x=? y=1")
+  expect explain(reasons) == "input a changed; x couldn't be checked"
+  expect record.preview("t", "r", name => look_in("a=1 x=? y=1", name), (_, _) => true)
+    == :run(reasons)
+}
+
 test "a has_copy that fails is passed on, and changes nothing" {
   var record = Record.new()
   record.ran("t", "a=1", "x=X")

@@ -173,7 +173,10 @@ fn Project.expected(self, task: Task, recipe: Recipe) -> Decision {
     reasons.push(:no_trace)
   }
 
-  if @fitting(task, recipe).first() is some(past) { reasons.extend(@lost_outputs(past)) }
+  if @fitting(task, recipe).first() is some(past) {
+    for reason in @lost_outputs(past) { reasons.push_unique(reason) }
+  }
+
   if @setbacks.get(task) is some(setback) { reasons.push(setback) }
   :run(reasons)
 }
