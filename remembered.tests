@@ -406,6 +406,20 @@ test "a leftover is still read only if a listed task found it there, in its late
   expect record.left(["t"], world) == "w y z x<"
 }
 
+test "what only a failed or discarded run has read isn't still read" {
+  var record = Record.new()
+  record.ran("retired", "", "x=1")
+  if each(true, false) { record.ran("t", "a=1", "") }
+  run = record.run_of("t", "a=2 x=1", "")
+  if each(true, false) {
+    record.abandon(take run)
+  } else {
+    expect record.finish(take run, name => look_in("a=3 x=1", name)) is :discarded(_)
+  }
+
+  expect record.left(["t"], "x=1") == "x"
+}
+
 test "an output that a task rewrote is left over unless a person had edited it" {
   var record = Record.new()
   record.ran("generate", "", "x=X y=Y")
