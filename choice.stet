@@ -162,13 +162,17 @@ spec fn names_output(reasons: [Reason], name: Str) -> Bool {
 
 // The traces are in order of preference, but any skip is better than a restore.
 pub fn choose<E>(
+  edit survey: Survey,
   traces: [Trace],
   recipe: Str,
   look: fn(Str) -> Fingerprint? fails E,
   has_copy: fn(Str, Str) -> Bool fails E,
 ) -> Choice fails E {
+  spec is_informed = succeeds and (old survey).agrees_with(look)
+
   claim if fails { can_fail(has_copy) }
-  claim if succeeds {
+  claim if is_informed { survey.agrees_with(look) }
+  claim if is_informed {
     match result {
       :skip(at) => at < traces.size and is_up_to_date(traces[at], recipe, look)
       :restore(at, changes) => at < traces.size
@@ -179,30 +183,29 @@ pub fn choose<E>(
     }
   }
 
-  claim if succeeds and result is not :skip(_) {
+  claim if is_informed and result is not :skip(_) {
     every trace in traces { not is_up_to_date(trace, recipe, look) }
   }
 
-  claim if succeeds and result is :run(_) {
+  claim if is_informed and result is :run(_) {
     every trace in traces { not is_restorable(trace, recipe, look, has_copy) }
   }
 
-  claim if succeeds and result is :run(reasons) {
+  claim if is_informed and result is :run(reasons) {
     is_complete(reasons, traces, recipe, look, has_copy)
   }
 
   // Among equals, the first wins.
-  claim if succeeds and result is :skip(at) {
+  claim if is_informed and result is :skip(at) {
     every newer in traces[..at] { not is_up_to_date(newer, recipe, look) }
   }
 
-  claim if succeeds and result is :restore(at, _) {
+  claim if is_informed and result is :restore(at, _) {
     every newer in traces[..at] { not is_restorable(newer, recipe, look, has_copy) }
   }
 
   latest = traces.first() else return :run([:no_trace])
 
-  var survey = Survey.new()
   for at, trace in traces {
     if applies(edit survey, trace, recipe, look) and survey.matches(trace.outputs, look) {
       return :skip(at)

@@ -2,7 +2,14 @@ import ./helpers { change, has_copy_in, look_in, trace_of }
 
 // The caller has a copy of each output in `copies`, which is written as the world is.
 fn choice(traces: [Trace], recipe: Str, world: Str, copies: Str = "") -> Choice {
-  choose(traces, recipe, name => look_in(world, name), (name, it) => has_copy_in(copies, name, it))
+  var survey = Survey.new()
+  choose(
+    edit survey,
+    traces,
+    recipe,
+    name => look_in(world, name),
+    (name, it) => has_copy_in(copies, name, it),
+  )
 }
 
 const newer = trace_of("r", "a=2 b=2 extra", "out=Y")

@@ -16,7 +16,7 @@ import ./choice {
 import ./history { History, kept }
 import ./reason
 import ./run as runs
-import ./trace as traces { finds, finds_all, is_change_of, leaves }
+import ./trace as traces { Survey, finds, finds_all, is_change_of, leaves }
 import ./written { Written, note_outputs, notes, passes_over, sorts_out, sweep }
 
 pub type Change = traces.Change
@@ -244,7 +244,8 @@ pub fn Record.decide<E>(
     }
   }
 
-  chosen = choose(@traces(task), recipe, look, has_copy)
+  var survey = Survey.new()
+  chosen = choose(edit survey, @traces(task), recipe, look, has_copy)
   decision = @decision(task, chosen)
   if chosen is :skip(at) | :restore(at, _) {
     edit known = @histories[task]
@@ -266,7 +267,8 @@ pub fn Record.preview<E>(
   claim if succeeds { @justifies(result, task, recipe, look, has_copy) }
   claim if fails { can_fail(has_copy) }
 
-  @decision(task, choose(@traces(task), recipe, look, has_copy))
+  var survey = Survey.new()
+  @decision(task, choose(edit survey, @traces(task), recipe, look, has_copy))
 }
 
 fn Record.decision(self, task: Str, take chosen: Choice) -> Decision {

@@ -114,8 +114,8 @@ spec fn Sighting.is_of<E>(self, name: Str, look: fn(Str) -> Fingerprint? fails E
   }
 }
 
-// Remembers the caller's answers during one decision. Traces share most of their names and a
-// fingerprint may be costly, so each name is looked at only when it's needed, and only once, even
+// Remembers the caller's answers during one decision or plan. Traces share most of their names and
+// a fingerprint may be costly, so each name is looked at only when it's needed, and only once, even
 // if that fails.
 pub type Survey { seen: Map<Text, Sighting> }
 
