@@ -110,6 +110,29 @@ fn products(outputs: Contents) -> Set<Text> {
   names
 }
 
+// What a plan takes the task to read: the inputs of its first trace, absent ones too.
+pub fn History.reads(self) -> List<Text> {
+  latest = @traces.first() else return []
+  latest.inputs.keys()
+}
+
+// What a plan takes the task to write: what it produces, and what its first trace removed.
+pub fn History.writes(self) -> Set<Text> {
+  var names = @produces
+  if @traces.first() is some(latest) { names.extend(latest.outputs.keys()) }
+  names
+}
+
+// All that the task is known to change, whichever trace its next run or restore follows.
+pub fn History.may_write(self) -> Set<Text> {
+  var names = @produces
+  for trace in @traces {
+    for name, _ in trace.outputs { names.add(name) }
+  }
+
+  names
+}
+
 // Adds to the reasons for a rerun that the last one came to nothing, if it did.
 pub fn History.with_setback(self, take reasons: List<Reason>) -> List<Reason> {
   if @setback is some(setback) { reasons.push(:last_run(setback)) }

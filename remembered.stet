@@ -8,17 +8,21 @@
 pub module
 
 import bytes { Bytes }
+import printf { replace_control_chars }
 import ./checksum
 import ./choice {
   Choice, can_fail, choose, is_borne_out, is_complete, is_repeated, is_restorable, is_up_to_date,
   restores,
 }
+import ./forecast as forecasts { Forecast }
 import ./history { History, kept }
+import ./order { Footprint, groups_in_order }
 import ./reason
 import ./run as runs
 import ./trace as traces { Survey, finds, finds_all, is_change_of, leaves }
 import ./written { Written, note_outputs, notes, passes_over, sorts_out, sweep }
 
+pub type Action = forecasts.Action
 pub type Change = traces.Change
 pub type Fingerprint = traces.Fingerprint
 pub type Leftovers = written.Leftovers
@@ -26,6 +30,8 @@ pub type Reason = reason.Reason
 pub type Reasons = reason.Reasons
 pub type Run = runs.Run
 pub type Setback = reason.Setback
+pub type Step = forecasts.Step
+pub type Task = forecasts.Task
 pub type Trace = traces.Trace
 pub type TraceLimit = history.TraceLimit
 
@@ -35,6 +41,18 @@ pub type Decision = skip | restore(List<Change>) | run(Reasons)
 
 // A run is discarded if its inputs changed midway.
 pub type Outcome = recorded | discarded(List<Change>)
+
+// The steps are in the order to take them, and so are the cycles and their tasks.
+pub data Plan { steps: List<Step>, cycles: List<List<Text>> }
+
+// The first entry in a list of tasks that repeats an earlier one.
+pub data RepeatedTask { name: Text }
+
+pub RepeatedTask is Shown {
+  fn text(self) -> Text {
+    "the task {replace_control_chars(@name)} is listed more than once"
+  }
+}
 
 pub type Record {
   pub readonly max_traces: TraceLimit,
@@ -280,6 +298,48 @@ fn Record.decision(self, task: Str, take chosen: Choice) -> Decision {
       :run(known.with_setback(reasons))
     }
   }
+}
+
+// Plans a whole build: the order of the tasks, and what each will do after those before it. It goes
+// by past runs, so it can't foresee new reads or writes. It looks at each name once at most, and
+// treats failures of `look` and `has_copy` as `decide` does.
+pub fn Record.plan<E>(
+  self,
+  tasks: [Task],
+  look: fn(Str) -> Fingerprint? fails E,
+  has_copy: fn(Str, Str) -> Bool fails E,
+) -> Plan fails E | RepeatedTask {
+  if first_repeat(tasks) is some(name) { fail RepeatedTask { name } }
+  groups = groups_in_order(tasks.map(task => @footprint(task.name)))
+
+  var forecast = Forecast.new(), cycles = List<List<Text>>()
+  for group in groups {
+    for at in group {
+      forecast.add(tasks[at], @history(tasks[at].name), look, has_copy)
+    }
+
+    if group.size > 1 { cycles.push(group.map(at => tasks[at].name)) }
+  }
+
+  Plan { steps: forecast.steps, cycles }
+}
+
+fn first_repeat(tasks: [Task]) -> Text? {
+  var listed = Set<Text>()
+  for task in tasks {
+    if not listed.add(task.name) { return task.name }
+  }
+
+  none
+}
+
+const no_history = History.new([:no_trace])
+
+fn Record.history(self, task: Str) -> read History { @histories.get(task) else no_history }
+
+fn Record.footprint(self, task: Str) -> Footprint {
+  known = @history(task)
+  Footprint { reads: known.reads(), writes: known.writes() }
 }
 
 // Starts a run, for the reasons that `decide` gave or else by force. Report its reads and writes to

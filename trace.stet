@@ -134,6 +134,9 @@ fn Survey.sighting<E>(edit self, name: Str, look: fn(Str) -> Fingerprint? fails 
   sighting
 }
 
+// Has a name looked up again, since its answer has changed.
+pub fn Survey.forget(edit self, name: Str) { @seen.swap_remove(name) }
+
 // Stops at the first mismatch, since a task may have chosen its later inputs by its earlier ones.
 pub fn Survey.matches<E>(
   edit self,

@@ -1,0 +1,178 @@
+// Plans, as a user of the package sees them.
+import remembered { Action, Plan, Record, RepeatedTask, Run, Task, explain }
+import /helpers { Unreadable, contents, has_copy_in, look_in }
+
+fn Record.run_of(edit self, task: Str, inputs: Str, outputs: Str) -> Run {
+  var run = @start(task, "r", [:no_trace])
+  for name, found in contents(inputs) { run.read(name, found) }
+  for name, written in contents(outputs) { run.wrote(name, written) }
+  run
+}
+
+fn Record.ran(edit self, task: Str, inputs: Str, outputs: Str) {
+  run = @run_of(task, inputs, outputs)
+  expect @finish(take run, name => look_in(inputs, name)) == :recorded
+}
+
+// Reads "a b! c*" as three tasks, of which b is forced and c has a new recipe.
+fn listed(tasks: Str) -> List<Task> {
+  tasks.words().map(word => Task {
+    name: word.trim_suffix("!").trim_suffix("*"),
+    recipe: if word.ends_with("*") { "new" } else { "r" },
+    is_forced: word.ends_with("!"),
+  })
+}
+
+fn show(action: Action) -> Text {
+  match action {
+    :skip => "skips"
+    :restore(changes) => {
+      shown = changes.map(it => "{it.name} from {it.found else "-"} to {it.recorded else "-"}")
+      "restores {shown.join(", ")}"
+    }
+    :run(reasons) => "runs: {explain(reasons)}"
+    :wait(tasks) => "waits for {tasks.join(", ")}"
+  }
+}
+
+// Has a line for each step and each cycle. There's a copy of each output but the `lost` ones.
+fn Record.outline(self, tasks: Str, world: Str, lost: Str = "") -> List<Text> {
+  plan = @plan(
+    listed(tasks),
+    name => look_in(world, name),
+    (name, it) => not has_copy_in(lost, name, it),
+  )
+
+  plan.steps.map(step => "{step.task.name} {show(step.action)}")
+    + plan.cycles.map(cycle => "cycle of {cycle.join(", ")}")
+}
+
+fn Record.ran_chain(edit self, n: Int) {
+  @ran("compile", "src={n}", "obj={n}")
+  @ran("link", "obj={n}", "app={n}")
+  @ran("pack", "app={n}", "zip={n}")
+}
+
+test "a changed source runs the task that reads it, and those past that wait" {
+  var record = Record.new()
+  record.ran_chain(1)
+  record.ran("docs", "text=1", "html=1")
+  before = record.to_bytes()
+  rest = "obj=1 app=1 zip=1 text=1 html=1"
+  expect record.outline("pack docs link compile", "src=1 {rest}")
+    == ["compile skips", "link skips", "pack skips", "docs skips"]
+  expect record.outline("pack docs link compile", "src=2 {rest}") == [
+    "compile runs: input src changed",
+    "link waits for compile",
+    "pack waits for link",
+    "docs skips",
+  ]
+  expect record.to_bytes() == before
+}
+
+test "an earlier step's restore counts as done" {
+  var record = Record.new()
+  record.ran_chain(1)
+  record.ran_chain(2)
+  world = "src=1 obj=2 app=2 zip=2"
+  expect record.outline("compile link pack", world) == [
+    "compile restores obj from 2 to 1",
+    "link restores app from 2 to 1",
+    "pack restores zip from 2 to 1",
+  ]
+  expect record.outline("compile link pack", world, lost: "app=1") == [
+    "compile restores obj from 2 to 1",
+    "link runs: input obj changed; output app isn't as recorded, and there's no copy to restore",
+    "pack waits for link",
+  ]
+}
+
+test "a forced task or a new recipe runs without waiting" {
+  var record = Record.new()
+  record.ran_chain(1)
+  expect record.outline("compile link! pack", "src=1 obj=1 app=1 zip=1")
+    == ["compile skips", "link runs: it was forced", "pack waits for link"]
+  expect record.outline("compile link* pack", "src=2 {each("", "obj=?")} app=1 zip=1")
+    == ["compile runs: input src changed", "link runs: its recipe changed", "pack waits for link"]
+}
+
+test "a list that repeats a task is refused, naming the first repeat" {
+  var record = Record.new()
+  record.ran_chain(1)
+  expect record.outline("link pack link", "") fails RepeatedTask { name: "link" }
+  expect record.outline("a b b* a", "") fails RepeatedTask { name: "b" }
+  expect "{RepeatedTask { name: "a\nb" }}" == "the task a�b is listed more than once"
+}
+
+test "an absent input and a failed run's output order the tasks too" {
+  var record = Record.new()
+  record.ran("page", "menu css=1", "html=1")
+  record.ran("nav", "", "menu=1")
+  record.abandon(record.run_of("style", "", "css=1"))
+  expect record.outline("page fresh style nav", "css=1 html=1 menu=1") == [
+    "style runs: no run of it is recorded; its last run failed",
+    "nav skips",
+    "page runs: input menu appeared",
+    "fresh runs: no run of it is recorded",
+  ]
+}
+
+test "a cycle is reported, and doesn't stop the plan" {
+  var record = Record.new()
+  record.ran("gen", "src=1", "doc=1")
+  record.ran("tex", "doc=1 bbl=1", "aux=1")
+  record.ran("bib", "aux=1", "bbl=1")
+  record.ran("index", "aux=1 bbl=1", "idx=1")
+  rest = "doc=1 aux=1 bbl=1 idx=1"
+  expect record.outline("index bib tex gen", "src=1 {rest}")
+    == ["gen skips", "bib skips", "tex skips", "index skips", "cycle of bib, tex"]
+  expect record.outline("index tex bib gen", "src=2 {rest}") == [
+    "gen runs: input src changed",
+    "tex waits for gen",
+    "bib waits for tex",
+    "index waits for tex, bib",
+    "cycle of tex, bib",
+  ]
+}
+
+test "an older trace's output is unsettled too, and a trace without it can still skip" {
+  var record = Record.new()
+  record.ran("t", "a=1", "x=1")
+  record.ran("t", "a=2", "y=1")
+  record.ran("u", "b=1", "z=1")
+  record.ran("u", "b=2 x=1", "z=1")
+  expect record.outline("t u", "a=3 b=2 x=1 y=1 z=1")
+    == ["t runs: input a changed", "u waits for t"]
+  expect record.outline("t u", "a=3 b=1 x=1 y=1 z=1") == ["t runs: input a changed", "u skips"]
+}
+
+test "a name that can't be checked is looked at once in the whole plan" {
+  var record = Record.new(), looked = List<Text>()
+  record.ran("t", "a=1", "x=1")
+  record.ran("t", "a=2 x=1", "y=1")
+  record.ran("u", "x=1", "z=1")
+  record.ran("v", "x=1", "w=1")
+  world = "a=1 x=? y=1 z=1 w=1"
+  expect record.outline("t", world) == ["t runs: input a changed; x couldn't be checked"]
+  plan = record.plan(
+    listed("u v"),
+    name => {
+      looked.push(name)
+      look_in(world, name)
+    },
+    (_, _) => true,
+  )
+
+  expect plan.steps.map(step => show(step.action)) == List.filled(2, "runs: x couldn't be checked")
+  expect looked == ["x"]
+}
+
+test "a failure in asking for a copy is passed on, but a task that waits doesn't ask" {
+  var record = Record.new()
+  record.ran("t", "", "x=1")
+  record.ran("u", "a=1", "y=1")
+  record.ran("u", "x=1", "y=2")
+  expect record.plan(listed("t"), _ => none, (_, _) => fail Unreadable {}) fails Unreadable {}
+  plan = record.plan(listed("t! u"), name => look_in("a=1", name), (_, _) => fail Unreadable {})
+  expect show(plan.steps[1].action) == "waits for t"
+}
