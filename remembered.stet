@@ -42,8 +42,11 @@ pub type Decision = skip | restore(List<Change>) | run(Reasons)
 // A run is discarded if its inputs changed midway.
 pub type Outcome = recorded | discarded(List<Change>)
 
-// The steps are in the order to take them, and so are the cycles and their tasks.
-pub data Plan { steps: List<Step>, cycles: List<List<Text>> }
+// The clashes are sorted by name. All else is in the order in which to take the steps.
+pub data Plan { steps: List<Step>, cycles: List<List<Text>>, clashes: List<Clash> }
+
+// A name that several tasks write.
+pub data Clash { name: Text, tasks: List<Text> }
 
 // The first entry in a list of tasks that repeats an earlier one.
 pub data RepeatedTask { name: Text }
@@ -321,7 +324,19 @@ pub fn Record.plan<E>(
     if group.size > 1 { cycles.push(group.map(at => tasks[at].name)) }
   }
 
-  Plan { steps: forecast.steps, cycles }
+  Plan { steps: forecast.steps, cycles, clashes: @clashes(forecast.steps) }
+}
+
+fn Record.clashes(self, steps: [Step]) -> List<Clash> {
+  var writers = Map<Text, List<Text>>()
+  for step in steps {
+    for name in @history(step.task.name).writes() {
+      writers.get_or_insert(name, []).push(step.task.name)
+    }
+  }
+
+  writers.retain((_, tasks) => tasks.size > 1)
+  writers.map((name, tasks) => Clash { name, tasks }).sorted_by(clash => clash.name[..])
 }
 
 fn first_repeat(tasks: [Task]) -> Text? {

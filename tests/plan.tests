@@ -35,7 +35,7 @@ fn show(action: Action) -> Text {
   }
 }
 
-// Has a line for each step and each cycle. There's a copy of each output but the `lost` ones.
+// Has a line for each step, cycle and clash. There's a copy of each output but the `lost` ones.
 fn Record.outline(self, tasks: Str, world: Str, lost: Str = "") -> List<Text> {
   plan = @plan(
     listed(tasks),
@@ -45,6 +45,7 @@ fn Record.outline(self, tasks: Str, world: Str, lost: Str = "") -> List<Text> {
 
   plan.steps.map(step => "{step.task.name} {show(step.action)}")
     + plan.cycles.map(cycle => "cycle of {cycle.join(", ")}")
+    + plan.clashes.map(clash => "clash on {clash.name} by {clash.tasks.join(", ")}")
 }
 
 fn Record.ran_chain(edit self, n: Int) {
@@ -133,6 +134,36 @@ test "a cycle is reported, and doesn't stop the plan" {
     "index waits for tex, bib",
     "cycle of tex, bib",
   ]
+}
+
+test "a clash is reported among the listed tasks, and doesn't stop the plan" {
+  var record = Record.new()
+  record.ran("t", "", "x=1")
+  record.ran("u", "", "x=2")
+  expect record.outline("t u", "x=2")
+    == ["t restores x from 2 to 1", "u restores x from 1 to 2", "clash on x by t, u"]
+  expect record.outline("t! u", "x=2")
+    == ["t runs: it was forced", "u waits for t", "clash on x by t, u"]
+  expect record.outline("u", "x=2") == ["u skips"]
+}
+
+test "clashes are sorted, and count a removal and a failed run's output but no older trace's" {
+  var record = Record.new()
+  record.ran("t", "in=1", "z=1 y x=1 w=1")
+  record.ran("u", "a=1", "w=1")
+  record.ran("u", "a=2", "in=1 z=1 y=1")
+  record.abandon(record.run_of("u", "a=3", "x=2 z=2"))
+  expect record.outline("t! u!", "")[2..]
+    == ["clash on x by u, t", "clash on y by u, t", "clash on z by u, t"]
+}
+
+test "a task waits for all that made a name unsettled, and not just for the first or the last" {
+  var record = Record.new()
+  record.ran("t", "", "x=1 y=1")
+  record.ran("u", "", "x=1")
+  record.ran("v", "y=1 x=1", "")
+  expect record.outline("v u! t", "x=1 y=1")[..3]
+    == ["u runs: it was forced", "t waits for u", "v waits for u, t"]
 }
 
 test "an older trace's output is unsettled too, and a trace without it can still skip" {
