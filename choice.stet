@@ -168,11 +168,11 @@ pub fn choose<E>(
   look: fn(Str) -> Fingerprint? fails E,
   has_copy: fn(Str, Str) -> Bool fails E,
 ) -> Choice fails E {
-  spec is_informed = succeeds and (old survey).agrees_with(look)
+  spec was_right = (old survey).agrees_with(look)
 
   claim if fails { can_fail(has_copy) }
-  claim if is_informed { survey.agrees_with(look) }
-  claim if is_informed {
+  claim if was_right and succeeds { survey.agrees_with(look) }
+  claim if was_right and succeeds {
     match result {
       :skip(at) => at < traces.size and is_up_to_date(traces[at], recipe, look)
       :restore(at, changes) => at < traces.size
@@ -183,24 +183,24 @@ pub fn choose<E>(
     }
   }
 
-  claim if is_informed and result is not :skip(_) {
+  claim if was_right and succeeds and result is not :skip(_) {
     every trace in traces { not is_up_to_date(trace, recipe, look) }
   }
 
-  claim if is_informed and result is :run(_) {
+  claim if was_right and succeeds and result is :run(_) {
     every trace in traces { not is_restorable(trace, recipe, look, has_copy) }
   }
 
-  claim if is_informed and result is :run(reasons) {
+  claim if was_right and succeeds and result is :run(reasons) {
     is_complete(reasons, traces, recipe, look, has_copy)
   }
 
   // Among equals, the first wins.
-  claim if is_informed and result is :skip(at) {
+  claim if was_right and succeeds and result is :skip(at) {
     every newer in traces[..at] { not is_up_to_date(newer, recipe, look) }
   }
 
-  claim if is_informed and result is :restore(at, _) {
+  claim if was_right and succeeds and result is :restore(at, _) {
     every newer in traces[..at] { not is_restorable(newer, recipe, look, has_copy) }
   }
 
@@ -214,13 +214,21 @@ pub fn choose<E>(
 
   var lost = List<Mismatch>()
   for at, trace in traces {
-    invariant survey.agrees_with(look)
-    invariant lost.is_empty()
-      == every newer in 0..at { not is_repeated(traces[newer], recipe, look) }
-    invariant every newer in traces[..at] { not is_restorable(newer, recipe, look, has_copy) }
-    invariant every mismatch in lost { is_lost(mismatch, traces, recipe, look, has_copy) }
+    invariant if was_right { survey.agrees_with(look) }
+    invariant if was_right {
+      lost.is_empty() == every newer in 0..at { not is_repeated(traces[newer], recipe, look) }
+    }
+
+    invariant if was_right {
+      every newer in traces[..at] { not is_restorable(newer, recipe, look, has_copy) }
+    }
+
+    invariant if was_right {
+      every mismatch in lost { is_lost(mismatch, traces, recipe, look, has_copy) }
+    }
+
     invariant every first in 0..at {
-      if is_first_repeated(traces, first, recipe, look) {
+      if was_right and is_first_repeated(traces, first, recipe, look) {
         every name, recorded in traces[first].outputs {
           is_settled(name, recorded, look, has_copy)
             or any mismatch in lost { mismatch.name() == name }
