@@ -123,8 +123,14 @@ pub fn History.writes(self) -> Set<Text> {
   names
 }
 
+pub spec fn History.can_change(self, name: Str) -> Bool {
+  @produces.has(name) or any trace in @traces { trace.outputs.has(name) }
+}
+
 // All that the task is known to change, whichever trace its next run or restore follows.
 pub fn History.may_write(self) -> Set<Text> {
+  claim every name: Text { result.has(name) == @can_change(name) }
+
   var names = @produces
   for trace in @traces {
     for name, _ in trace.outputs { names.add(name) }

@@ -1,7 +1,7 @@
 // This file is only here for its proofs, and the package's users can't import it. A function that
 // takes a closure is proved for those that it's given, so these give it one for any world at all.
 import crc
-import ./remembered { Decision, Leftovers, Outcome, Record, Run }
+import ./remembered { Decision, Leftovers, Outcome, Plan, Record, Run, Task }
 import ./trace { Contents, Fingerprint }
 
 pub data World {
@@ -52,6 +52,10 @@ pub fn preview_in(world: World, record: Record, task: Str, recipe: Str) -> Decis
   claim if world.unreadable_copies.is_empty() { succeeds }
 
   record.preview(task, recipe, name => world.look(name), (name, it) => world.has_copy(name, it))
+}
+
+pub fn plan_in(world: World, record: Record, tasks: [Task]) -> Plan {
+  record.plan(tasks, name => world.look(name), (name, it) => world.has_copy(name, it))
 }
 
 pub fn finish_in(world: World, edit record: Record, take run: Run) -> Outcome {

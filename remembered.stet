@@ -17,6 +17,7 @@ import ./choice {
 import ./forecast as forecasts { Forecast }
 import ./history { History, kept }
 import ./order { Footprint, groups_in_order }
+import ./outlook { Outlook, after_step, is_foreseen, sight, will_apply, will_apply_first }
 import ./reason
 import ./run as runs
 import ./trace as traces { Survey, finds, finds_all, is_change_of, leaves }
@@ -303,6 +304,35 @@ fn Record.decision(self, task: Str, take chosen: Choice) -> Decision {
   }
 }
 
+// How a name will be after these steps, given how it is before them.
+internal spec fn Record.after(self, steps: [Step], name: Str, before: Outlook) -> Outlook {
+  last = steps.last() else return before
+  after_step(
+    last.action,
+    @history(last.task.name),
+    name,
+    @after(steps[..steps.size - 1], name, before),
+  )
+}
+
+// Says that a step is the right one, as things will be after the earlier ones.
+spec fn Record.foresees<E>(
+  self,
+  step: Step,
+  earlier: [Step],
+  look: fn(Str) -> Fingerprint? fails E,
+  has_copy: fn(Str, Str) -> Bool fails E,
+) -> Bool {
+  opaque
+  is_foreseen(
+    step.action,
+    step.task,
+    @history(step.task.name),
+    name => @after(earlier, name, sight(name, look)),
+    has_copy,
+  )
+}
+
 // Plans a whole build: the order of the tasks, and what each will do after those before it. It goes
 // by past runs, so it can't foresee new reads or writes. It looks at each name once at most, and
 // treats failures of `look` and `has_copy` as `decide` does.
@@ -312,19 +342,65 @@ pub fn Record.plan<E>(
   look: fn(Str) -> Fingerprint? fails E,
   has_copy: fn(Str, Str) -> Bool fails E,
 ) -> Plan fails E | RepeatedTask {
-  if first_repeat(tasks) is some(name) { fail RepeatedTask { name } }
-  groups = groups_in_order(tasks.map(task => @footprint(task.name)))
-
-  var forecast = Forecast.new(), cycles = List<List<Text>>()
-  for group in groups {
-    for at in group {
-      forecast.add(tasks[at], @history(tasks[at].name), look, has_copy)
-    }
-
-    if group.size > 1 { cycles.push(group.map(at => tasks[at].name)) }
+  claim if succeeds {
+    every at, step in result.steps { @foresees(step, result.steps[..at], look, has_copy) }
   }
 
-  Plan { steps: forecast.steps, cycles, clashes: @clashes(forecast.steps) }
+  if first_repeat(tasks) is some(name) { fail RepeatedTask { name } }
+  groups = groups_in_order(tasks.map(task => @footprint(task.name)))
+  ordered = groups.map(group => group.map(at => tasks[at]))
+  steps = @steps_for(ordered.flat_map(group => group), look, has_copy)
+  cycles = ordered.filter(group => group.size > 1).map(group => group.map(task => task.name))
+  Plan { steps, cycles, clashes: @clashes(steps) }
+}
+
+fn Record.steps_for<E>(
+  self,
+  tasks: [Task],
+  look: fn(Str) -> Fingerprint? fails E,
+  has_copy: fn(Str, Str) -> Bool fails E,
+) -> List<Step> fails E {
+  claim if fails { can_fail(has_copy) }
+  claim if succeeds { result.map(step => step.task) == tasks }
+  claim if succeeds {
+    every at, step in result { @foresees(step, result[..at], look, has_copy) }
+  }
+
+  var forecast = Forecast.new()
+  for at, task in tasks {
+    invariant forecast.steps.map(step => step.task) == tasks[..at]
+    invariant forecast.agrees_with(look)
+    invariant every name: Text {
+      forecast.outlook(name, look) == @after(forecast.steps, name, sight(name, look))
+    }
+
+    invariant every done in 0..at {
+      @foresees(forecast.steps[done], forecast.steps[..done], look, has_copy)
+    }
+
+    spec before = forecast
+    forecast.add(task, @history(task.name), look, has_copy)
+    spec past = @history(task.name).traces
+    prove every done in 0..=at { identical(forecast.steps[..done], before.steps[..done]) }
+    prove every trace in past {
+      will_apply(trace, task.recipe, name => before.outlook(name, look))
+        == will_apply(trace, task.recipe, name => @after(before.steps, name, sight(name, look)))
+    }
+
+    prove every first in 0..past.size {
+      will_apply_first(past, first, task.recipe, name => before.outlook(name, look))
+        == will_apply_first(
+          past,
+          first,
+          task.recipe,
+          name => @after(before.steps, name, sight(name, look)),
+        )
+    }
+
+    prove @foresees(forecast.steps[at], before.steps, look, has_copy)
+  }
+
+  forecast.steps
 }
 
 fn Record.clashes(self, steps: [Step]) -> List<Clash> {

@@ -125,6 +125,17 @@ pub spec fn Survey.agrees_with<E>(self, look: fn(Str) -> Fingerprint? fails E) -
   every name, sighting in @seen { sighting.is_of(name, look) }
 }
 
+// The same, for a `look` that doesn't know of these restores.
+pub spec fn Survey.agrees_after<E>(
+  self,
+  restored: Contents,
+  look: fn(Str) -> Fingerprint? fails E,
+) -> Bool {
+  every name, sighting in @seen {
+    if restored.has(name) { sighting == :found(restored[name]) } else { sighting.is_of(name, look) }
+  }
+}
+
 fn Survey.sighting<E>(edit self, name: Str, look: fn(Str) -> Fingerprint? fails E) -> Sighting {
   claim if (old self).agrees_with(look) { @agrees_with(look) and result.is_of(name, look) }
 
@@ -137,6 +148,15 @@ fn Survey.sighting<E>(edit self, name: Str, look: fn(Str) -> Fingerprint? fails 
 // Has a name looked up again, since its answer has changed.
 pub fn Survey.forget(edit self, name: Str) { @seen.swap_remove(name) }
 
+pub fn Survey.has<E>(
+  edit self,
+  name: Str,
+  recorded: Fingerprint?,
+  look: fn(Str) -> Fingerprint? fails E,
+) -> Bool {
+  @sighting(name, look) is :found(found) and found == recorded
+}
+
 // Stops at the first mismatch, since a task may have chosen its later inputs by its earlier ones.
 pub fn Survey.matches<E>(
   edit self,
@@ -148,7 +168,7 @@ pub fn Survey.matches<E>(
   }
 
   for name, recorded in contents {
-    if @sighting(name, look) is not :found(found) or found != recorded { return false }
+    if not @has(name, recorded, look) { return false }
   }
 
   true
