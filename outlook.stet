@@ -49,7 +49,7 @@ pub spec fn is_ruled_out(trace: Trace, recipe: Str, outlook: fn(Str) -> Outlook)
   }
 }
 
-spec fn will_be_restorable<E>(
+pub spec fn will_be_restorable<E>(
   trace: Trace,
   recipe: Str,
   outlook: fn(Str) -> Outlook,
@@ -67,7 +67,7 @@ spec fn will_differ(change: Change, contents: Contents, outlook: fn(Str) -> Outl
     and outlook(change.name) == :found(change.found)
 }
 
-spec fn will_restore(changes: [Change], trace: Trace, outlook: fn(Str) -> Outlook) -> Bool {
+pub spec fn will_restore(changes: [Change], trace: Trace, outlook: fn(Str) -> Outlook) -> Bool {
   changes.all(change => will_differ(change, trace.outputs, outlook))
     and every name, recorded in trace.outputs {
       outlook(name) == :found(recorded) or any change in changes { change.name == name }

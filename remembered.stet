@@ -134,6 +134,10 @@ spec fn Record.differs_only_in(self, task: Str, earlier: Record) -> Bool {
   }
 }
 
+internal spec fn Record.has_history_of(self, task: Str, other: Record) -> Bool {
+  identical(@histories.get(task), other.histories.get(task))
+}
+
 spec fn Record.produces(self, task: Str, name: Str) -> Bool {
   @histories.get(task) is some(known) and known.produces.has(name)
 }
@@ -249,7 +253,7 @@ pub fn Record.decide<E>(
       and notes(@written, old @written, used.inputs, used.outputs, Set())
       and @produces_just(task, used)
       and if result is :restore(changes) {
-        restores(changes, used, look)
+        restores(changes, used, look) and is_restorable(used, recipe, look, has_copy)
       } else {
         finds_all(look, used.outputs)
       }
@@ -426,7 +430,7 @@ fn first_repeat(tasks: [Task]) -> Text? {
 
 const no_history = History.new([:no_trace])
 
-fn Record.history(self, task: Str) -> read History { @histories.get(task) else no_history }
+internal fn Record.history(self, task: Str) -> read History { @histories.get(task) else no_history }
 
 fn Record.footprint(self, task: Str) -> Footprint {
   known = @history(task)
