@@ -4,12 +4,107 @@ import graph { Components, Graph }
 // A task needs each other task that writes something that it reads.
 pub data Footprint { reads: List<Text>, writes: Set<Text> }
 
+// The tasks in turn, and the cycles among them in the same order.
+pub data Order { turns: List<Size>, cycles: List<List<Size>> }
+
+pub spec fn needs(tasks: [Footprint], reader: Size, writer: Size) -> Bool {
+  reader < tasks.size
+    and writer < tasks.size
+    and any name in tasks[reader].reads { tasks[writer].writes.has(name) }
+}
+
+// Says that no task comes before one that it needs, unless they share a cycle.
+spec fn Order.puts_needs_first(self, tasks: [Footprint]) -> Bool {
+  every later in 0..@turns.size {
+    every at in 0..later {
+      if needs(tasks, @turns[at], @turns[later]) {
+        any cycle in @cycles { cycle.has(@turns[at]) and cycle.has(@turns[later]) }
+      }
+    }
+  }
+}
+
+// The tasks are in listed order, except that before each come those that it needs, in listed order
+// and by the same rule. A cycle counts as one task, and its own are in listed order.
+pub fn order_of(tasks: [Footprint]) -> Order {
+  claim every task in 0..tasks.size { result.turns.has(task) }
+  claim result.puts_needs_first(tasks)
+
+  groups = groups_of(tasks)
+  if not is_in_order(groups, tasks) { panic("the tasks weren't put in order") }
+
+  var so_far = Order { turns: [], cycles: [] }
+  for at, group in groups {
+    invariant every task: Size {
+      so_far.turns.has(task) == any done in groups[..at] { done.has(task) }
+    }
+
+    invariant so_far.puts_needs_first(tasks)
+
+    prove every reader in so_far.turns {
+      every writer in group { not needs(tasks, reader, writer) }
+    }
+
+    so_far.turns.extend(group)
+    if group.size > 1 { so_far.cycles.push(group) }
+  }
+
+  so_far
+}
+
+// Checks that each task is placed once, and that no group writes what an earlier one reads.
+fn is_in_order(groups: [List<Size>], tasks: [Footprint]) -> Bool {
+  claim if result {
+    every task in 0..tasks.size {
+      any group in groups { group.has(task) }
+    }
+  }
+
+  claim if result {
+    every at, group in groups {
+      every earlier in groups[..at] {
+        every reader in earlier {
+          every writer in group { not needs(tasks, reader, writer) }
+        }
+      }
+    }
+  }
+
+  var is_placed = List.filled(tasks.size, false), read_earlier = Set<Text>()
+  for at, group in groups {
+    invariant every earlier in groups[..at] {
+      every task in earlier {
+        task < tasks.size and every name in tasks[task].reads { read_earlier.has(name) }
+      }
+    }
+
+    invariant every task in 0..tasks.size {
+      if is_placed[task] {
+        any earlier in groups[..at] { earlier.has(task) }
+      }
+    }
+
+    for task in group {
+      if task >= tasks.size
+          or is_placed[task]
+          or tasks[task].writes.any(name => read_earlier.has(name)) {
+        return false
+      }
+
+      is_placed[task] = true
+    }
+
+    for task in group { read_earlier.extend(tasks[task].reads) }
+  }
+
+  not is_placed.has(false)
+}
+
 // The tasks that write each name, in listed order.
 type Writers = Map<Text, Deque<Size>>
 
-// Returns the tasks in groups, each of which is a cycle or a single task. They're in listed order,
-// except that before each come those that it needs, in listed order and by the same rule.
-pub fn groups_in_order(tasks: [Footprint]) -> List<List<Size>> {
+// Returns the order as groups, each of which is a cycle or a single task.
+fn groups_of(tasks: [Footprint]) -> List<List<Size>> {
   var writers = Writers()
   for at, task in tasks {
     for name in task.writes { writers.get_or_insert(name, Deque()).push_back(at) }

@@ -9,7 +9,7 @@ fn footprint(text: Str) -> Footprint {
 
 // Gives the tasks' positions, with a + between those of a cycle.
 fn order(tasks: [Str]) -> Text {
-  groups = groups_in_order(tasks.map(footprint))
+  groups = groups_of(tasks.map(footprint))
   groups.map(group => group.map(task => "{task}").join("+")).join(" ")
 }
 
@@ -40,4 +40,16 @@ test "a cycle is placed in listed order, as soon as any of its tasks is due" {
 test "what a cycle's tasks need comes before them all, in listed order" {
   expect order(["b y>a", "a x>b", ">x", ">y"]) == "2 3 0+1"
   expect order(["b>a", "a c>b", "d>c", "c>d"]) == "2+3 0+1"
+}
+
+test "the check refuses a need that comes later, unless it's in the same group" {
+  tasks = ["x>", "y>", ">z", ">w x"].map(footprint)
+  expect is_in_order([[3], [0], [1], [2]], tasks) and is_in_order([[2], [0, 1, 3]], tasks)
+  expect not is_in_order([[0], [1], [2], [3]], tasks) and not is_in_order([[1, 0], [2, 3]], tasks)
+}
+
+test "the check refuses a task that's missing, repeated or unknown" {
+  tasks = [">", ">"].map(footprint)
+  expect not is_in_order([[0]], tasks)
+  expect not is_in_order([[0], [1], [each(0, 2)]], tasks)
 }

@@ -16,7 +16,7 @@ import ./choice {
 }
 import ./forecast as forecasts { Forecast }
 import ./history { History, kept }
-import ./order { Footprint, groups_in_order }
+import ./order as orders { Footprint, needs, order_of }
 import ./outlook { Outlook, after_step, is_foreseen, sight, will_apply, will_apply_first }
 import ./reason
 import ./run as runs
@@ -337,6 +337,13 @@ spec fn Record.foresees<E>(
   )
 }
 
+// Says that `other` writes something that `task` reads.
+spec fn Record.needs(self, task: Str, other: Str) -> Bool {
+  @traces(task).first() is some(latest) and any name, _ in latest.inputs {
+    @produces(other, name) or (@traces(other).first() is some(theirs) and theirs.outputs.has(name))
+  }
+}
+
 // Plans a whole build: the order of the tasks, and what each will do after those before it. It goes
 // by past runs, so it can't foresee new reads or writes. It looks at each name once at most, and
 // treats failures of `look` and `has_copy` as `decide` does.
@@ -350,11 +357,45 @@ pub fn Record.plan<E>(
     every at, step in result.steps { @foresees(step, result.steps[..at], look, has_copy) }
   }
 
+  claim (fails RepeatedTask)
+    == any at, task in tasks { tasks[..at].any(it => it.name == task.name) }
+  claim if fails { fails RepeatedTask or can_fail(has_copy) }
+  claim if succeeds {
+    every task in tasks {
+      any step in result.steps { step.task == task }
+    }
+  }
+
+  // No task comes before one that it needs, unless they share a cycle.
+  claim if succeeds {
+    every at, step in result.steps {
+      every later in result.steps[at + 1..] {
+        if @needs(step.task.name, later.task.name) {
+          any cycle in result.cycles { cycle.has(step.task.name) and cycle.has(later.task.name) }
+        }
+      }
+    }
+  }
+
   if first_repeat(tasks) is some(name) { fail RepeatedTask { name } }
-  groups = groups_in_order(tasks.map(task => @footprint(task.name)))
-  ordered = groups.map(group => group.map(at => tasks[at]))
-  steps = @steps_for(ordered.flat_map(group => group), look, has_copy)
-  cycles = ordered.filter(group => group.size > 1).map(group => group.map(task => task.name))
+  footprints = tasks.map(task => @footprint(task.name))
+  order = order_of(footprints)
+  steps = @steps_for(order.turns.map(at => tasks[at]), look, has_copy)
+  cycles = order.cycles.map(cycle => cycle.map(at => tasks[at].name))
+  prove steps.size == order.turns.size
+    and every at in 0..steps.size { steps[at].task == tasks[order.turns[at]] }
+  prove every task in 0..tasks.size {
+    every other in 0..tasks.size {
+      if @needs(tasks[task].name, tasks[other].name) { needs(footprints, task, other) }
+    }
+  }
+
+  prove every cycle in order.cycles {
+    any named in cycles {
+      every at in cycle { named.has(tasks[at].name) }
+    }
+  }
+
   Plan { steps, cycles, clashes: @clashes(steps) }
 }
 
@@ -433,6 +474,16 @@ const no_history = History.new([:no_trace])
 internal fn Record.history(self, task: Str) -> read History { @histories.get(task) else no_history }
 
 fn Record.footprint(self, task: Str) -> Footprint {
+  claim every name: Text {
+    result.reads.has(name) == (@traces(task).first() is some(latest) and latest.inputs.has(name))
+  }
+
+  claim every name: Text {
+    result.writes.has(name)
+      == (@produces(task, name)
+        or (@traces(task).first() is some(latest) and latest.outputs.has(name)))
+  }
+
   known = @history(task)
   Footprint { reads: known.reads(), writes: known.writes() }
 }
