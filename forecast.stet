@@ -89,12 +89,19 @@ pub fn Forecast.add<E>(
       @restored[change.name] = change.recorded
       @survey.forget(change.name)
     }
-    :run(_) | :wait(_) => for name in known.may_write() {
-      @unsettled.get_or_insert(name, []).push(@steps.size)
-    }
+    :run(_) | :wait(_) => @unsettle(known.may_write())
   }
 
   @steps.push(Step { task, action })
+}
+
+// Notes that the next step may change these names.
+fn Forecast.unsettle(edit self, names: Set<Text>) {
+  claim every name: Text {
+    @unsettled.has(name) == ((old @unsettled).has(name) or names.has(name))
+  }
+
+  for name in names { @unsettled.get_or_insert(name, []).push(@steps.size) }
 }
 
 fn Forecast.foresee<E>(

@@ -4,6 +4,9 @@ import remembered { Fingerprint, Plan, Record, Task }
 
 const task_count = 10_000
 
+// Each task has 19 sources and an output, and there may be a header or a lock.
+const name_count = task_count * 20 + 1
+
 // In a chain, each task reads the output of the next in the list, so the search goes all the way
 // down. A cycle runs the other way, and its ends are joined. In a fan, the first task reads every
 // output. In a knot, every task reads and writes one name, so each needs all the others.
@@ -45,14 +48,19 @@ fn record_of(tasks: [Task], shape: Shape) -> Record {
 // couldn't be restored otherwise.
 fn stage(title: Str, record: Record, tasks: [Task], sources: Int, is_right: fn(Plan) -> Bool) {
   last = "out/{task_count - 1}"
+  var looks = 0
   started = Clock.monotonic()
   plan = record.plan(
     tasks,
-    name => look(name, if name.starts_with("out/") and name != last { 7 } else { sources }),
+    name => {
+      looks += 1
+      look(name, if name.starts_with("out/") and name != last { 7 } else { sources })
+    },
     (_, _) => true,
   )
 
   Console.print("  {title}: {(Clock.monotonic() - started).ms()} ms")
+  if looks > name_count { panic("a name was looked at twice") }
   if plan.steps.size != task_count or not is_right(plan) { panic("a stage gave the wrong answer") }
 }
 
