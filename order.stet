@@ -39,6 +39,7 @@ pub fn order_of(tasks: [Footprint]) -> Order {
       so_far.turns.has(task) == any done in groups[..at] { done.has(task) }
     }
 
+    // The check showed that no earlier task needs a new one, and the new ones share a cycle.
     invariant so_far.puts_needs_first(tasks)
 
     prove every reader in so_far.turns {

@@ -131,6 +131,7 @@ fn decide_as_planned<E>(
       any trace in past { is_up_to_date(trace, recipe, later) }
     }
 
+    // No trace that applies later has an unsettled name, so each stands just as the plan saw it.
     prove if step.action is :restore(_) | :run(_) {
       every trace in past {
         if is_repeated(trace, recipe, later) {
@@ -200,6 +201,7 @@ fn decide_as_planned<E>(
         and every change in changes { planned.has(change) }
     }
 
+    // Each planned reason is still true, and `decide` leaves out no reason that is.
     prove if decision is :run(reasons) { is_complete(reasons, past, recipe, later, has_copy) }
     prove if decision is :run(reasons) {
       every why in reasons {
