@@ -2,6 +2,7 @@
 
 ## Open questions about the spec
 - **Does a task "write" what only its failed or discarded run has removed?** We say no, as the ticket counts what such runs "have left", and the record doesn't keep their removals. So that name neither orders the task nor makes a clash. The alternative is to save those too.
+- **If thousands of tasks write one name, should each wait for all the earlier ones?** It does, as the ticket says. But for 10,000 tasks that's 50 million names, which takes about 3 s and 2.7 GB, and misses the one second. The alternative is to give only the last task that made each name unsettled.
 
 ## Rules that must always hold
 1. A task is skipped only when its recipe, inputs and outputs all match one recorded trace, and then it always is.

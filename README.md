@@ -1,5 +1,5 @@
 # remembered
-A Stet package for tools that generate files or reports. It decides whether to **skip** a task, **restore** an earlier output or **run** it, says why it has to run, and lists the outputs that no task produces anymore. You supply fingerprints, such as hashes, and report what each task read and wrote. It touches no files itself, so a name can stand for a file, a setting or a folder's listing.
+A Stet package for tools that generate files or reports. It decides whether to **skip** a task, **restore** an earlier output or **run** it, says why it has to run, plans a whole build, and lists the outputs that no task produces anymore. You supply fingerprints, such as hashes, and report what each task read and wrote. It touches no files itself, so a name can stand for a file, a setting or a folder's listing.
 
 Add it with `stet add PATH/TO/THIS/FOLDER tools/remembered`.
 
@@ -60,14 +60,102 @@ fn main() {
     tmp/demo tmp/site      # a.txt: running, because no run of it is recorded
     tmp/demo tmp/site      # a.txt: skipped
 
+## Planning a whole build
+`plan` puts your tasks in order, each after those that write what it reads, and says what each will do once the earlier steps are done. A task **waits** if that depends on what an earlier one will write. To follow a plan, decide each task when its turn comes, whatever its step says, since only `decide` notes a skip or a restore.
+
+```stet
+import tools/remembered { Reasons, Record, Task, explain }
+
+type Files = Map<Text, Text>
+
+fn dry_run(record: Record, tasks: [Task], files: Files) {
+  plan = record.plan(tasks, name => files.get(name), (_, _) => true)
+  for cycle in plan.cycles { Console.print("{cycle.join(", ")} need each other") }
+  for clash in plan.clashes {
+    Console.print("{clash.tasks.join(", ")} all write {clash.name}")
+  }
+
+  for step in plan.steps {
+    news = match step.action {
+      :skip => "skip"
+      :restore(changes) => "restore {changes.map(change => change.name).join(", ")}"
+      :run(reasons) => "run, because {explain(reasons)}"
+      :wait(earlier) => "wait for {earlier.join(", ")}"
+    }
+
+    Console.print("{step.task.name}: {news}")
+  }
+}
+
+// Returns true if every task was skipped.
+fn build(edit record: Record, tasks: [Task], edit files: Files) -> Bool {
+  plan = record.plan(tasks, name => files.get(name), (_, _) => true)
+  for step in plan.steps {
+    task = step.task
+    if task.is_forced {
+      run_task(edit record, task, [:forced], edit files)
+      continue
+    }
+
+    match record.decide(task.name, task.recipe, name => files.get(name), (_, _) => true) {
+      :skip => {}
+      :restore(changes) => for change in changes {
+        if change.recorded is some(text) {
+          files[change.name] = text
+        } else {
+          files.swap_remove(change.name)
+        }
+      }
+      :run(reasons) => run_task(edit record, task, reasons, edit files)
+    }
+  }
+
+  plan.steps.all(step => step.action is :skip)
+}
+
+fn run_task(edit record: Record, task: Task, reasons: Reasons, edit files: Files) {
+  (input, output) = if task.name == "compile" { ("src", "obj") } else { ("obj", "app") }
+  var run = record.start(task.name, task.recipe, reasons)
+  run.read(input, files.get(input))
+  files[output] = "{task.name} of {files.get(input) else "nothing"}"
+  run.wrote(output, files[output])
+  if record.finish(take run, name => files.get(name)) is :discarded(_) {
+    Console.print("{task.name}: its inputs changed as it ran")
+  }
+}
+
+fn main() {
+  var record = Record.new(), files = Files()
+  tasks = [Task { name: "link", recipe: "ld" }, Task { name: "compile", recipe: "cc" }]
+
+  // The first plan can't know that link needs compile, so link runs too soon, and the second plan
+  // runs it again. Limit the rounds, since a cycle or a clash may never settle. If you force a
+  // task, do so in the first round only.
+  files["src"] = "one"
+  for _ in 0..5 {
+    if build(edit record, tasks, edit files) { break }
+  }
+
+  files["src"] = "two"
+  dry_run(record, tasks, files)
+  // compile: run, because input src changed
+  // link: wait for compile
+}
+```
+
+**A plan goes by past runs, so it can't foresee new reads or writes.** A task that has never run seems to read and write nothing. So a tool should plan again after building, as this one does.
+
+A plan also has the *cycles*, which are tasks that need each other, and the *clashes*, which are names that several tasks write. Neither stops it. [NOTES.md](NOTES.md#plans) has the exact rules.
+
 ## Calls
-`look(name)` is your function that returns a name's present fingerprint, or none if it's absent. If it can't tell, it should fail. In `decide` and `preview`, that name then matches nothing, not even absence, and a reason says that it couldn't be checked. `leftovers` lists it as `unchecked`, and `finish` passes the failure on. `has_copy(name, fingerprint)` says whether you could put that output back. If you keep no copies, return false. Its failure is passed on.
+`look(name)` is your function that returns a name's present fingerprint, or none if it's absent. If it can't tell, it should fail. In `decide`, `preview` and `plan`, that name then matches nothing, not even absence, and a reason says that it couldn't be checked. `leftovers` lists it as `unchecked`, and `finish` passes the failure on. `has_copy(name, fingerprint)` says whether you could put that output back. If you keep no copies, return false. Its failure is passed on.
 
 | Call | What it does |
 |-|-|
 | `Record.new(max_traces: 8)` | Makes an empty record. A *trace* is one run's recipe, inputs and outputs. Each task drops its least recently used trace when it has too many. |
 | `decide(task, recipe, look, has_copy)` | Returns `:skip`, `:restore(changes)` or `:run(reasons)`. It looks at each name at most once. |
-| `preview(…)` | Gives the same answer and changes nothing, for a dry run. |
+| `preview(…)` | Gives the same answer and changes nothing, for a dry run of one task. |
+| `plan(tasks, look, has_copy)` | Takes a `Task { name, recipe, is_forced }` for each task, and returns the `steps`, `cycles` and `clashes`. It changes nothing, and looks at each name at most once. It fails with `RepeatedTask` if a task is listed twice. |
 | `start(task, recipe, reasons)` | Returns a `Run`. Leave out the reasons to force one, which gets rid of a bad output once it's recorded. Several may be open at once. |
 | `run.read(name, fingerprint)` | Reports an input, with none if it was absent. |
 | `run.wrote(name, fingerprint)` | Reports an output, with none if the task removed it. |
@@ -85,7 +173,7 @@ fn main() {
 - Have `look` answer for a name that has become a folder, or whose folder has become a file. It's asked about names that only past runs used, and no trace that has one is used while it fails.
 - Report an output even if you didn't rewrite it because it was already right, or it becomes a leftover.
 - A run that reads a name and then changes it isn't recorded. If that's just its lock file or its old output, and the result can't depend on it, leave that read out.
-- Spell each name one way, since `./a` and `a` are different names, and decide a task after those whose outputs it reads.
+- Spell each name one way, since `./a` and `a` are different names, and decide a task after those whose outputs it reads, as in a plan.
 - `disown` each leftover that you remove. Otherwise a file that someone puts there before your next call of `leftovers` is taken for it.
 - To have a task done again, force it, by calling `start` with no reasons. Don't `forget` it, since that makes its outputs leftovers until it has run.
 - Save the record even if every task was skipped, since a skip can change which outputs are left over. To have a killed run explained as unfinished, save it after `start` too.
@@ -97,6 +185,12 @@ fn main() {
 - An answer to run has at least one reason, and each is true. None is left out: a changed recipe, an input of the latest trace that changed or couldn't be checked, an output that has no copy or couldn't be checked in the most recent trace that applies, or a last run that left no trace.
 - A task is never skipped or restored by a trace that has an input or an output on which `look` fails.
 - `decide` and `preview` only fail if `has_copy` can. If `decide` fails or says to run, it changes nothing.
+
+**Planning**
+- If you decide each task when its turn comes, a planned skip is a skip, a planned restore is a restore with the same changes, and a planned run that isn't forced is a run, for those reasons at least. That supposes that the earlier restores are done, that each other earlier step changed only names that it made unsettled, and that nothing else has changed, including the copies.
+- Every listed task has a step, and it's the first of the four kinds in NOTES.md that applies. So a task never waits if it could be skipped, or if no unsettled name matters to it. Whom it waits for is only tested.
+- No task comes before one that it needs, unless the plan reports a cycle that has both. The search for the order isn't proved, so this rule, and that no task is left out, are checked on every call, which would panic if they failed. That a reported cycle is a real one is only tested.
+- `plan` is refused just when a task is repeated, and otherwise only fails if `has_copy` can. It can't change the record, which it's only given to read.
 
 **Recording**
 - A run is recorded exactly when none of its reports contradicts an earlier one, and no input differs at `finish`. So one that nothing disturbs is recorded, and its task is then skipped.
@@ -118,10 +212,11 @@ fn main() {
 **Where the proofs stop.** They suppose that `look` and `has_copy` change nothing, and give each question one answer, or fail, throughout a call. They take your reports as true, and suppose that you carry out each restore. They go by names, so a file that someone deletes and makes again between two calls is taken for the same one. They're about calls that return, so they don't rule out a panic or running out of memory. A loaded record is trusted to be one that the package exported, since a checksum doesn't stop forgery.
 
 ## What's only tested
-tests/model.tests compares the package with a plain model, through edits, failures, restarts, overlapping runs and every call above. Its tasks remove, share and rewrite files, and its `look` and `has_copy` sometimes fail. It and the example tests are all that check these:
+tests/model.tests compares the package with a plain model, through edits, failures, restarts, overlapping runs and every call above but `plan`. Its tasks remove, share and rewrite files, and its `look` and `has_copy` sometimes fail. tests/plan_model.tests does the same for the plans of random projects, and then carries each one out. They and the example tests are all that check these:
 - A skip or a restore leaves the files as a fresh run would, if the task reports all that it reads.
 - The order of reasons, changes and leftovers, and that none is listed twice.
-- `decide` looks at each name at most once, even if that fails. A failure of `has_copy`, or of `look` in `finish`, is always passed on.
+- A plan's exact order, its cycles and clashes, whom a task waits for, that a planned run leaves out no settled reason, and which repeat is named.
+- `decide` and `plan` look at each name at most once, even if that fails. A failure of `has_copy`, or of `look` in `finish`, is always passed on.
 - `preview` picks the same trace as `decide`, when several could be restored.
 - A discarded run names every input that changed.
 - `traces` and `why_last_ran` report what's stored, which the claims rely on, and `tasks` lists every task.
@@ -131,4 +226,4 @@ tests/model.tests compares the package with a plain model, through edits, failur
 
 Loading checks at run time that each task is down as producing the outputs of its latest trace, and refuses the record as `:incompatible` if not.
 
-The record is held in memory and exported whole. In test/large.stet, 10,000 tasks with 8 traces of 20 inputs export to 177 MB, which loads in about a second. Skipping them all takes under 0.1 s, apart from the cost of real fingerprints.
+The record is held in memory and exported whole. In test/large.stet, 10,000 tasks with 8 traces of 20 inputs export to 177 MB, which loads in about a second. Skipping them all takes under 0.1 s, apart from the cost of real fingerprints. In test/large_plan.stet, planning as many takes 0.1 to 0.3 s, even in one chain or one cycle. But a wait names every task that it's for, so if thousands of tasks write one name and have to wait, the plan itself grows with the square of their number.
