@@ -1,8 +1,7 @@
 # Notes
 
 ## Open questions about the spec
-- **Does a task "write" what only its failed or discarded run has removed?** We say no, as the ticket counts what such runs "have left", and the record doesn't keep their removals. So that name neither orders the task nor makes a clash. The alternative is to save those too.
-- **If thousands of tasks write one name, should each wait for all the earlier ones?** It does, as the ticket says. But for 10,000 tasks that's 50 million names, which takes about 3 s and 2.7 GB, and misses the one second. The alternative is to give only the last task that made each name unsettled.
+- **Should a pinned trace outlast a forced run that reads other names than it did?** The ticket says that it outlasts later runs, but rule 8 says that it's never used again if its recipe and inputs still matched. We keep rule 8, so such a trace is dropped, and the forced run's trace takes over its pin. One that no longer matched stays. The alternative is to keep them all, but then forcing a task couldn't get rid of a pinned bad output.
 
 ## Rules that must always hold
 1. A task is skipped only when its recipe, inputs and outputs all match one recorded trace, and then it always is.
@@ -18,6 +17,9 @@
 11. If I decide and carry out the tasks in a plan's order, each planned skip or restore is exactly the answer that I get, and each planned run that isn't forced is still needed, for those reasons at least. That supposes that each run changes only names that its step made unsettled, and nothing else changes, including the copies.
 12. No task comes before one that it needs in a plan, unless they share a cycle.
 13. Planning changes nothing in the record.
+14. The limit never drops a pinned trace, and no task has more unpinned traces than the limit.
+15. Pinning by itself changes no decision, plan or list of leftovers.
+16. If I never pin, every answer is as it would be if there were no pins.
 
 ## Other rules that a user would notice
 - A skip by any trace is preferred to a restore. Among equals, the trace that was used most recently wins.
@@ -44,9 +46,18 @@
 - A task that isn't passed to `leftovers` keeps its traces until it's forgotten.
 - An explanation shows each control character in a name as �, so that it stays on one line. A `Change` holds the name as it was given.
 
+### Pins
+- Pinning a task pins the trace that it used most recently, however its last run ended, and says whether there was one. If not, nothing changes. Pinning twice is harmless, and a task may have any number of pinned traces.
+- A pinned trace outlasts later runs, until its task is unpinned or forgotten. But a run with the same recipe and inputs replaces it, and a forced run may drop it. Either way, the new trace takes over its pin.
+- A forced run drops a pinned trace as it does any other, unless `finish` finds that one of that trace's inputs is different now. An input that can't be checked, or that the forced run wrote, doesn't count as different, since it may have matched. That failure of `look` isn't passed on.
+- The limit applies to each task's unpinned traces alone, also when it's lowered.
+- Unpinning a task takes off all its pins. If it's then over the limit, its least recently used traces go at once.
+- A pin gives no preference. The trace keeps its place among the task's traces, and deciding, planning and leftovers treat it like any other.
+- Pins are exported with the record. A record from before there were pins loads with none.
+
 ### Plans
 - A plan has one step for each listed task. A list that repeats a task is refused before anything is looked at, naming the first entry that repeats an earlier one. Unlisted tasks play no part.
-- A task *reads* the inputs of the trace that it used most recently, absent ones too. It *writes* that trace's outputs, removals too, and whatever its failed or discarded runs have left since. It *needs* each other task that writes something that it reads.
+- A task *reads* the inputs of the trace that it used most recently, absent ones too. It *writes* that trace's outputs, removals too, and whatever its failed or discarded runs have left since. It doesn't write what only such a run has removed. It *needs* each other task that writes something that it reads.
 - Tasks are placed in listed order, but before each come those that it needs, in listed order and by the same rule.
 - Tasks that need each other, directly or through others, form a *cycle*. They're placed together, in listed order, as soon as any of them is due. Before them comes whatever else any of them needs, taken as one list in listed order. A task that reads its own output is no cycle.
 - A *clash* is a name that several tasks write, even with the same fingerprint. Clashes are sorted by name. Cycles, and the tasks of a cycle or a clash, are in the plan's order. Neither stops the plan.
@@ -54,6 +65,6 @@
 - A step is the first of these that applies:
   1. Run, if the task is forced, for that reason alone.
   2. Skip, if a trace with no unsettled input or output matches in full.
-  3. Wait, if a trace that isn't ruled out has an unsettled input or output. It's for every earlier task that made any such name unsettled, even if another had already, once each and in the plan's order.
+  3. Wait, if a trace that isn't ruled out has an unsettled input or output. It's for every earlier task that made any such name unsettled, even if another had already, once each and in the plan's order. So a plan may take over a second if thousands of tasks write one name.
   4. Restore or run, as `decide` would say, except that an unsettled input is never given as changed or as uncheckable.
 - A whole plan looks at each name once at most, even if that fails. It only asks for a copy in case 4, and passes on a failure to answer.
