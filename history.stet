@@ -50,7 +50,7 @@ pub spec fn kept(traces: [Trace], added: Trace, is_forced: Bool, limit: Int) -> 
   others[..min(others.size, max(limit - 1, 0))]
 }
 
-// Adds the trace of a run that has just finished.
+// Adds the trace of a run that has just finished. It takes over the pin of any that it replaces.
 pub fn History.add(edit self, take trace: Trace, is_forced: Bool, limit: TraceLimit) {
   claim identical(@traces, [old trace] + kept(old @traces, old trace, is_forced, limit))
   claim every older in @traces[1..] {
@@ -59,11 +59,13 @@ pub fn History.add(edit self, take trace: Trace, is_forced: Bool, limit: TraceLi
 
   claim @starts_afresh()
 
+  pins = @traces.count(older => older.is_pinned)
   @traces.retain(older => not replaces(trace, older, is_forced))
+  trace.is_pinned = @traces.count(older => older.is_pinned) < pins
+  @produces = products(trace.outputs)
   @traces.insert(0, trace)
-  @traces.truncate(limit)
-  @produces = products(@traces[0].outputs)
   @setback = none
+  @trim(limit)
 }
 
 // Any run replaces the trace that it repeats. A forced one replaces each that could apply at the
@@ -76,7 +78,26 @@ fn replaces(added: Trace, older: Trace, is_forced: Bool) -> Bool {
   older.inputs.all((name, found) => added.inputs.get(name) is not some(now) or now == found)
 }
 
-pub fn History.trim(edit self, limit: TraceLimit) { @traces.truncate(limit) }
+// Drops the least recently used of the unpinned traces, until there are no more than `limit`.
+pub fn History.trim(edit self, limit: TraceLimit) {
+  var unpinned = 0
+  @traces.retain(trace => {
+    if not trace.is_pinned { unpinned += 1 }
+    trace.is_pinned or unpinned <= limit
+  })
+}
+
+// Pins the first trace, and says whether there is one.
+pub fn History.pin(edit self) -> Bool {
+  edit latest = @traces.first() else return false
+  latest.is_pinned = true
+  true
+}
+
+pub fn History.unpin(edit self, limit: TraceLimit) {
+  @traces.truncate(limit)
+  for edit trace in @traces { trace.is_pinned = false }
+}
 
 // Notes that the task was skipped or restored by one of its traces.
 pub fn History.reuse(edit self, at: Size) {

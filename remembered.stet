@@ -74,7 +74,8 @@ pub LoadError is Shown {
   }
 }
 
-// Each task keeps up to `max_traces` traces, and drops the one that it used least recently.
+// Each task keeps up to `max_traces` unpinned traces, and drops the one that it used least
+// recently.
 pub fn Record.new(max_traces: TraceLimit = 8) -> Record {
   claim result.max_traces == max_traces
     and result.histories.is_empty()
@@ -459,8 +460,8 @@ pub fn Record.disown(edit self, name: Str) {
 // Lists every task that the record knows of.
 pub fn Record.tasks(self) -> List<Text> { @histories.keys().sorted() }
 
-// Drops a task's traces and reasons. Its outputs count as leftovers until it has run again, so to
-// have it done again, force it instead.
+// Drops a task's reasons and traces, pinned or not. Its outputs count as leftovers until it has run
+// again, so to have it done again, force it instead.
 pub fn Record.forget(edit self, task: Str) {
   claim not @histories.has(task) and @differs_only_in(task, old self)
   claim identical(@written, old @written)
@@ -468,7 +469,7 @@ pub fn Record.forget(edit self, task: Str) {
   @histories.swap_remove(task)
 }
 
-// Changes how many traces each task keeps, and drops any that are over the new limit.
+// Changes how many unpinned traces each task keeps, and drops any that are over the new limit.
 pub fn Record.set_max_traces(edit self, max_traces: TraceLimit) {
   claim @max_traces == max_traces and identical(@written, old @written)
   claim every task: Text {
@@ -480,4 +481,23 @@ pub fn Record.set_max_traces(edit self, max_traces: TraceLimit) {
 
   for _, edit known in @histories { known.trim(max_traces) }
   @max_traces = max_traces
+}
+
+// Pins the trace that a task used most recently, so that the limit never drops it. Returns false if
+// the task has no trace. A run that replaces a pinned trace takes over its pin.
+pub fn Record.pin(edit self, task: Str) -> Bool {
+  edit known = @histories.get(task) else return false
+  known.pin()
+}
+
+// Takes off all of a task's pins, and drops any traces that are then over the limit.
+pub fn Record.unpin(edit self, task: Str) {
+  edit known = @histories.get(task) else return
+  known.unpin(@max_traces)
+}
+
+// Returns a task's pinned traces, with the one that it used most recently first. Keep a copy of
+// each of their outputs, or they can't be restored.
+pub fn Record.pinned_traces(self, task: Str) -> List<Trace> {
+  @traces(task).filter(trace => trace.is_pinned)
 }

@@ -10,8 +10,9 @@ pub type Fingerprint = Text
 // about it as any fingerprint.
 pub type Contents = Map<Text, Fingerprint?>
 
-// One run that went well. Its inputs are in the order in which they were first read.
-pub data Trace { recipe: Fingerprint, inputs: Contents, outputs: Contents }
+// One run that went well. Its inputs are in the order in which they were first read. If it's
+// pinned, the limit on traces doesn't apply to it.
+pub data Trace { recipe: Fingerprint, inputs: Contents, outputs: Contents, is_pinned: Bool = false }
 
 // Something that isn't as it was recorded. In either field, none means absent.
 pub data Change { name: Text, recorded: Fingerprint?, found: Fingerprint? }
