@@ -1,7 +1,7 @@
 // What's remembered about one task.
 import bytes { Bytes }
 import ./reason { Reason, Reasons, Setback }
-import ./trace { Contents, Trace, leaves }
+import ./trace { Contents, Fingerprint, Trace, leaves }
 
 pub type TraceLimit = Int where it >= 1
 
@@ -51,7 +51,13 @@ pub spec fn kept(traces: [Trace], added: Trace, is_forced: Bool, limit: Int) -> 
 }
 
 // Adds the trace of a run that has just finished. It takes over the pin of any that it replaces.
-pub fn History.add(edit self, take trace: Trace, is_forced: Bool, limit: TraceLimit) {
+pub fn History.add<E>(
+  edit self,
+  take trace: Trace,
+  is_forced: Bool,
+  limit: TraceLimit,
+  look: fn(Str) -> Fingerprint? fails E,
+) {
   claim identical(@traces, [old trace] + kept(old @traces, old trace, is_forced, limit))
   claim every older in @traces[1..] {
     any earlier in old @traces { identical(older, earlier) }
@@ -60,7 +66,7 @@ pub fn History.add(edit self, take trace: Trace, is_forced: Bool, limit: TraceLi
   claim @starts_afresh()
 
   pins = @traces.count(older => older.is_pinned)
-  @traces.retain(older => not replaces(trace, older, is_forced))
+  @traces.retain(older => not replaces(trace, older, is_forced) or is_spared(older, trace, look))
   trace.is_pinned = @traces.count(older => older.is_pinned) < pins
   @produces = products(trace.outputs)
   @traces.insert(0, trace)
@@ -76,6 +82,20 @@ fn replaces(added: Trace, older: Trace, is_forced: Bool) -> Bool {
   if older.recipe != added.recipe { return false }
   if not is_forced { return older.inputs == added.inputs }
   older.inputs.all((name, found) => added.inputs.get(name) is not some(now) or now == found)
+}
+
+// A pin saves a trace from a forced run only if one of its inputs is seen to be different now, so
+// that forcing still gets rid of a bad output. What the run read is the same in both. What it wrote
+// may have matched until then, and so may what can't be checked.
+fn is_spared<E>(older: Trace, added: Trace, look: fn(Str) -> Fingerprint? fails E) -> Bool {
+  if not older.is_pinned { return false }
+  for name, recorded in older.inputs {
+    if added.inputs.has(name) or added.outputs.has(name) { continue }
+    found = look(name) catch _ { continue }
+    if found != recorded { return true }
+  }
+
+  false
 }
 
 // Drops the least recently used of the unpinned traces, until there are no more than `limit`.

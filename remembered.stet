@@ -307,7 +307,8 @@ pub fn Record.start(edit self, task: Str, recipe: Str, reasons: Reasons = [:forc
 
 // Ends a run that succeeded. Its inputs are looked at again, and it's only recorded if none of them
 // changed. If `look` fails, the run stays unfinished. Recording a forced run drops each older trace
-// of its recipe, unless the two found different things under a name that both read.
+// of its recipe, unless the two found different things under a name that both read. It also spares
+// a pinned trace if `look` shows that one of its other inputs is different now.
 pub fn Record.finish<E>(edit self, take run: Run, look: fn(Str) -> Fingerprint? fails E) -> Outcome
     fails E {
   claim if succeeds {
@@ -354,7 +355,7 @@ pub fn Record.finish<E>(edit self, take run: Run, look: fn(Str) -> Fingerprint? 
   }
 
   trace = Trace { recipe: run.recipe, inputs: run.inputs, outputs: run.outputs }
-  @histories[run.task].add(trace, is_forced: run.reasons.has(:forced), limit: @max_traces)
+  @histories[run.task].add(trace, is_forced: run.reasons.has(:forced), limit: @max_traces, look)
   :recorded
 }
 
