@@ -1,7 +1,7 @@
 // Drives the package as a build tool would, through edits, mishaps and restarts. Each answer is
 // compared with a plain model, and each skip and restore with what a fresh run would have written.
 import random
-import remembered { Change, Decision, Reason, Record, Run }
+import remembered { Change, Decision, Reason, Record, Run, Trace }
 import ./tasks { Files, Job, Recipe, Report, Task, after_fresh_run, set }
 
 type File = a | b | c | one_x | one_y | two_x | two_y | common
@@ -31,9 +31,11 @@ type Step =
   | disown(File)
   | set_limit(Limit)
   | set_trouble(Trouble)
+  | pin(Task)
+  | unpin(Task)
 
 type Facts = List<(Text, Text?)>
-data Past { task: Task, recipe: Recipe, reads: Facts, writes: Facts }
+data Past { task: Task, recipe: Recipe, reads: Facts, writes: Facts, is_pinned: Bool = false }
 
 // A name is an input if the first report about it is a read, and its last write is an output.
 fn past_of(job: Job) -> Past {
@@ -196,20 +198,40 @@ fn found_different_things(one: Past, other: Past) -> Bool {
   one.reads.any(mine => other.reads.any(theirs => mine.0 == theirs.0 and mine.1 != theirs.1))
 }
 
-fn Project.note_force(edit self, run: Past) {
-  ousted = @own(run.task)
+// Says that a past run's inputs may have been the present ones when `run` began to write.
+fn Project.may_have_matched(self, past: Past, run: Past) -> Bool {
+  differences(past.reads, @files)
+    .all(change => not @can_check(change.name) or run.writes.any(fact => fact.0 == change.name))
+}
+
+// Returns true if it dropped a pinned run.
+fn Project.note_force(edit self, run: Past) -> Bool {
+  rivals = @own(run.task)
     .filter(past => past.recipe == run.recipe and not found_different_things(past, run))
-  if ousted.any(past => past.reads != run.reads) { @answers.increment("ousted") }
+  ousted = rivals.filter(past => not past.is_pinned or @may_have_matched(past, run))
+  if ousted.size < rivals.size { @answers.increment("spared") }
+  for past in ousted.filter(past => past.reads != run.reads) {
+    @answers.increment(if past.is_pinned { "ousted though pinned" } else { "ousted" })
+  }
+
   @past.retain(past => not ousted.has(past))
+  ousted.any(past => past.is_pinned)
+}
+
+fn Project.apply_limit(edit self) {
+  for task in Task.all {
+    unpinned = @own(task).filter(past => not past.is_pinned)
+    excess = unpinned[min(@limit, unpinned.size)..]
+    @past.retain(past => not excess.has(past))
+  }
 }
 
 fn Project.note_use(edit self, run: Past) {
-  others = @past.filter(past => past.task != run.task)
-  older = @own(run.task)
-    .filter(past => past.recipe != run.recipe or Set.of(past.reads) != Set.of(run.reads))
-  @past = [run]
-  @past.extend(older.first_items(@limit - 1))
-  @past.extend(others)
+  repeated = @own(run.task)
+    .filter(past => past.recipe == run.recipe and Set.of(past.reads) == Set.of(run.reads))
+  @past.retain(past => not repeated.has(past))
+  @past.insert(0, Past { ..run, is_pinned: run.is_pinned or repeated.any(past => past.is_pinned) })
+  @apply_limit()
   @setbacks.swap_remove(run.task)
   @products.swap_remove(run.task)
   @note_writes(run, reports: [])
@@ -348,8 +370,8 @@ fn Project.finish(edit self, take open: OpenRun) {
   outcome = @record.finish(take run, name => look(@files, @trouble, name))
   if changed.is_empty() {
     expect outcome == :recorded
-    if reasons.has(:forced) { @note_force(past) }
-    @note_use(past)
+    is_pinned = reasons.has(:forced) and @note_force(past)
+    @note_use(Past { ..past, is_pinned })
   } else {
     expect outcome == :discarded(changed)
     @answers.increment(if contradicted.is_empty() { "discarded" } else { "contradicted" })
@@ -407,7 +429,32 @@ fn Project.forget(edit self, task: Task) {
 fn Project.set_limit(edit self, limit: Limit) {
   @record.set_max_traces(limit)
   @limit = limit
-  @past = Task.all.flat_map(task => copy @own(task).first_items(limit))
+  @apply_limit()
+}
+
+fn Project.pin(edit self, task: Task) {
+  expect @record.pin(task.name) == not @own(task).is_empty()
+  if edit @past.first_where(past => past.task == task) is some(latest) { latest.is_pinned = true }
+}
+
+fn Project.unpin(edit self, task: Task) {
+  @record.unpin(task.name)
+  if @own(task).size > @limit { @answers.increment("unpinned over the limit") }
+  for edit past in @past {
+    if past.task == task { past.is_pinned = false }
+  }
+
+  @apply_limit()
+}
+
+fn as_past(task: Task, trace: Trace) -> Past {
+  Past {
+    task,
+    recipe: Recipe.from_name(trace.recipe) else panic("it's one of ours"),
+    reads: trace.inputs.into_list(),
+    writes: trace.outputs.into_list(),
+    is_pinned: trace.is_pinned,
+  }
 }
 
 // Facts are lists, so this compares their order too.
@@ -416,12 +463,9 @@ fn Project.expect_same_memory(self) {
   expect @record.tasks() == @last_reasons.keys().map(task => "{task.name}").sorted()
   for task in Task.all {
     expect @record.why_last_ran(task.name) == @last_reasons.get(task)
-    expect @record.traces(task.name).map(trace => Past {
-      task,
-      recipe: Recipe.from_name(trace.recipe) else panic("it's one of ours"),
-      reads: trace.inputs.into_list(),
-      writes: trace.outputs.into_list(),
-    }) == @own(task)
+    expect @record.traces(task.name).map(trace => as_past(task, trace)) == @own(task)
+    expect @record.pinned_traces(task.name).map(trace => as_past(task, trace))
+      == @own(task).filter(past => past.is_pinned)
   }
 }
 
@@ -450,6 +494,8 @@ fn Project.take_step(edit self, step: Step) {
     }
     :set_limit(limit) => @set_limit(limit)
     :set_trouble(trouble) => @trouble = trouble
+    :pin(task) => @pin(task)
+    :unpin(task) => @unpin(task)
   }
 
   @expect_same_memory()
@@ -553,4 +599,35 @@ test "it still agrees while one file after another is unreadable" {
   }
 
   project.expect_many(["skip", "restore", "look failed", "saved past a failed look"])
+}
+
+// The model's decisions and leftovers take no notice of pins, so this shows that the package's
+// don't.
+test "it still agrees while traces are pinned and unpinned" {
+  var project = Project { record: Record.new(first_limit) }
+  var rng = random.new(5)
+  var usual = Recipe.careless
+  for _ in 0..30_000 {
+    if rng.below(50) == 0 {
+      usual = pick(edit rng, [Recipe.careless, pick(edit rng, Recipe.all)])
+    }
+
+    task = pick(edit rng, Task.all)
+    project.take_step(match rng.below(120) {
+      0 => :forget(task)
+      1..=2 => :unpin(task)
+      3..=14 => :pin(task)
+      15..=16 => :set_limit(1 + rng.below(3))
+      17..=18 => :set_trouble(:unreadable(pick(edit rng, File.all)))
+      19..=22 => :set_trouble(:no_trouble)
+      23..=24 => :begin(task, usual)
+      25..=36 => :resume(0)
+      37..=42 => :force(task, usual, :no_mishap)
+      43..=48 => :change(:a, pick(edit rng, Value.all))
+      else => calm_step(edit rng, usual)
+    })
+  }
+
+  project.expect_many(["skip", "restore", "leftover", "unpinned over the limit"])
+  project.expect_many(["spared", "ousted", "ousted though pinned"])
 }

@@ -234,3 +234,19 @@ test "a plan agrees with a plain model, and comes true" {
   expect met.size == 10
   for _, count in met { expect count > 50 }
 }
+
+test "pinning changes no plan, and a plan still agrees and comes true with many traces pinned" {
+  var project = Project { rng: random.new(2) }
+  for _ in 0..2_000 {
+    for _ in 0..project.rng.below(6) { project.run(project.rng.below(task_names.size)) }
+    project.disturb(project.any_of(file_names))
+    if project.rng.below(8) == 0 { project.record.unpin(project.any_of(task_names)) }
+    tasks = project.any_tasks()
+    plan = project.plan(tasks)
+    _ = project.record.pin(project.any_of(task_names))
+    expect project.plan(tasks) == plan and plan == project.expected(tasks)
+    project.carry_out(plan)
+  }
+
+  expect task_names.any(task => project.record.traces(task).size > project.record.max_traces)
+}
