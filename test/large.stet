@@ -73,9 +73,54 @@ fn try_project(task_count: Int, inputs: Int) {
     run.read(last, look(last, 0))
     record.finish(take run, name => look(name, 0)) is :recorded and record.traces(task).size == 8
   }))
+
+  // The latest trace is now the forced run's, so this builds a whole one to pin.
+  stage("build and pin", () => {
+    build(edit record, tasks, inputs, 8) == task_count and tasks.all(task => record.pin(task))
+  })
+
+  stage("lower the limit", () => {
+    record.set_max_traces(1)
+    tasks.all(task => record.traces(task).size == 2 and record.pinned_traces(task).size == 1)
+  })
+
+  // The run reads nothing, and only the pinned trace's last input differs, so all are looked at.
+  stage("forced runs past a pin", () => tasks.all(task => {
+    last = input_of(task, inputs - 1)
+    run = record.start(task, "r")
+    record.finish(take run, name => look(name, if name == last { 9 } else { 8 })) is :recorded
+      and record.traces(task) is [forced, spared]
+      and spared.is_pinned
+      and not forced.is_pinned
+  }))
+
+  stage("unpin", () => tasks.all(task => {
+    record.unpin(task)
+    record.traces(task).size == 1
+  }))
+}
+
+// Nothing limits a task's pins, and each decision and run goes through all its traces.
+fn try_pins(count: Int) {
+  Console.print("1 task with {count} pins")
+  var record = Record.new()
+  stage("build and pin each", () => {
+    for edition in 0..count {
+      if build(edit record, ["task"], 20, edition) != 1 or not record.pin("task") { return false }
+    }
+
+    record.pinned_traces("task").size == count
+  })
+
+  stage("skip by the oldest trace", () => build(edit record, ["task"], 20, 0) == 0)
+  stage("unpin", () => {
+    record.unpin("task")
+    record.traces("task").size == 8
+  })
 }
 
 fn main() {
   try_project(10_000, 20)
   try_project(1, 200_000)
+  try_pins(2_000)
 }
