@@ -94,7 +94,7 @@ pub spec fn is_lost<E>(
   }
 }
 
-spec fn is_first_repeated<E>(
+pub spec fn is_first_repeated<E>(
   traces: [Trace],
   at: Int,
   recipe: Str,

@@ -1,7 +1,7 @@
 // What's remembered about one task.
 import bytes { Bytes }
 import ./reason { Reason, Reasons, Setback }
-import ./trace { Contents, Fingerprint, Trace, leaves }
+import ./trace { Contents, Fingerprint, Trace, finds_all, is_same_run, leaves }
 
 pub type TraceLimit = Int where it >= 1
 
@@ -33,9 +33,38 @@ pub spec fn History.starts_afresh(self) -> Bool {
     and every name: Text { @produces.has(name) == leaves(@traces[0].outputs, name) }
 }
 
-// Says that an older trace outlasts a new one. If that was forced, it takes another recipe, or a
-// name that both read and found different things under.
-spec fn outlasts(older: Trace, added: Trace, is_forced: Bool) -> Bool {
+pub spec fn pinned(traces: [Trace]) -> [Trace] { traces.filter(trace => trace.is_pinned) }
+pub spec fn unpinned_count(traces: [Trace]) -> Int { traces.count(trace => not trace.is_pinned) }
+
+// The traces that a limit leaves: each that's pinned, and the most recent of the others.
+pub spec fn within(traces: [Trace], limit: Int) -> [Trace] {
+  claim every at, trace in result {
+    any earlier in traces[min(at, traces.size)..] { identical(trace, earlier) }
+  }
+
+  claim every earlier in traces {
+    not earlier.is_pinned or any trace in result { identical(trace, earlier) }
+  }
+
+  claim if traces.size > 0 and limit > 0 { result.size > 0 and identical(result[0], traces[0]) }
+  claim identical(pinned(result), pinned(traces))
+  claim unpinned_count(result) == min(unpinned_count(traces), max(limit, 0))
+  claim if traces.all(trace => not trace.is_pinned) {
+    identical(result, traces[..min(traces.size, max(limit, 0))])
+  }
+
+  oldest = traces.last() else return []
+  newer = traces[..traces.size - 1]
+  if oldest.is_pinned or unpinned_count(newer) < limit {
+    within(newer, limit) + [oldest]
+  } else {
+    within(newer, limit)
+  }
+}
+
+// Says that an older trace isn't of the same run as a new one. If that was forced, it takes another
+// recipe, or a name that both read and found different things under.
+spec fn is_told_apart(older: Trace, added: Trace, is_forced: Bool) -> Bool {
   older.recipe != added.recipe
     or if is_forced {
       any name, found in older.inputs { added.inputs.has(name) and added.inputs[name] != found }
@@ -44,10 +73,96 @@ spec fn outlasts(older: Trace, added: Trace, is_forced: Bool) -> Bool {
     }
 }
 
-// The traces that stay behind a new one: the most recent of those that outlast it.
-pub spec fn kept(traces: [Trace], added: Trace, is_forced: Bool, limit: Int) -> [Trace] {
-  others = traces.filter(older => outlasts(older, added, is_forced))
-  others[..min(others.size, max(limit - 1, 0))]
+// Says that an older trace has an input that's different now, and that a new one left alone.
+spec fn is_outdated<E>(older: Trace, added: Trace, look: fn(Str) -> Fingerprint? fails E) -> Bool {
+  any name, recorded in older.inputs {
+    not added.inputs.has(name)
+      and not added.outputs.has(name)
+      and look(name) returns found
+      and found != recorded
+  }
+}
+
+spec fn outlasts<E>(
+  older: Trace,
+  added: Trace,
+  is_forced: Bool,
+  look: fn(Str) -> Fingerprint? fails E,
+) -> Bool {
+  is_told_apart(older, added, is_forced) or (older.is_pinned and is_outdated(older, added, look))
+}
+
+// Says that a new trace is of an older one's recipe and inputs, or if it was forced, may be.
+spec fn redoes<E>(
+  added: Trace,
+  older: Trace,
+  is_forced: Bool,
+  look: fn(Str) -> Fingerprint? fails E,
+) -> Bool {
+  added.recipe == older.recipe
+    and if is_forced {
+      every name, recorded in older.inputs {
+        added.outputs.has(name) or not (look(name) returns found and found != recorded)
+      }
+    } else {
+      added.inputs == older.inputs
+    }
+}
+
+// Says that a run has added the first of `after` to `before`. Behind it are those that outlast it,
+// as far as the limit leaves them, and it's pinned if one of the others was.
+pub spec fn adds_first<E>(
+  after: [Trace],
+  before: [Trace],
+  is_forced: Bool,
+  limit: Int,
+  look: fn(Str) -> Fingerprint? fails E,
+) -> Bool {
+  opaque
+
+  claim if result {
+    every older in after[1..] {
+      any earlier in before { identical(older, earlier) }
+    }
+  }
+
+  claim if result {
+    after.size > 0 and (not after[0].is_pinned or before.any(it => it.is_pinned))
+  }
+
+  // A forced run leaves no older trace that applies, pinned or not.
+  claim if result and is_forced and finds_all(look, after[0].inputs) {
+    every older in after[1..] {
+      older.recipe != after[0].recipe or not finds_all(look, older.inputs)
+    }
+  }
+
+  claim if result and finds_all(look, after[0].inputs) {
+    every older in before {
+      not older.is_pinned
+        or (any trace in after { identical(trace, older) })
+        or (after[0].is_pinned and redoes(after[0], older, is_forced, look))
+    }
+  }
+
+  added = after.first() else return false
+  others = before.filter(older => outlasts(older, added, is_forced, look))
+  prove if is_forced and finds_all(look, added.inputs) {
+    every older in others {
+      older.recipe != added.recipe or not finds_all(look, older.inputs)
+    }
+  }
+
+  prove if identical(after, within([added] + others, limit)) {
+    every older in after[1..] {
+      any other in others { identical(older, other) }
+    }
+  }
+
+  identical(after, within([added] + others, limit))
+    and added.is_pinned == any older in before {
+      older.is_pinned and not outlasts(older, added, is_forced, look)
+    }
 }
 
 // Adds the trace of a run that has just finished. It takes over the pin of any that it replaces.
@@ -58,26 +173,66 @@ pub fn History.add<E>(
   limit: TraceLimit,
   look: fn(Str) -> Fingerprint? fails E,
 ) {
-  claim identical(@traces, [old trace] + kept(old @traces, old trace, is_forced, limit))
+  claim @traces.size > 0 and is_same_run(@traces[0], old trace)
+  claim adds_first(@traces, old @traces, is_forced, limit, look)
+  claim unpinned_count(@traces) <= limit
   claim every older in @traces[1..] {
     any earlier in old @traces { identical(older, earlier) }
   }
 
   claim @starts_afresh()
 
-  pins = @traces.count(older => older.is_pinned)
-  @traces.retain(older => not replaces(trace, older, is_forced) or is_spared(older, trace, look))
-  trace.is_pinned = @traces.count(older => older.is_pinned) < pins
+  spec added = trace
+  is_pinned = drop_replaced(edit @traces, trace, is_forced, look)
+  trace.is_pinned = is_pinned
+  prove every older in old @traces {
+    outlasts(older, trace, is_forced, look) == outlasts(older, added, is_forced, look)
+  }
+
+  proof filter_same(
+    old @traces,
+    older => outlasts(older, trace, is_forced, look),
+    older => outlasts(older, added, is_forced, look),
+  )
   @produces = products(trace.outputs)
   @traces.insert(0, trace)
   @setback = none
   @trim(limit)
 }
 
+// Drops the traces that a new one replaces, and says whether any of them was pinned.
+fn drop_replaced<E>(
+  edit traces: List<Trace>,
+  added: Trace,
+  is_forced: Bool,
+  look: fn(Str) -> Fingerprint? fails E,
+) -> Bool {
+  claim identical(traces, (old traces).filter(older => outlasts(older, added, is_forced, look)))
+  claim result == any older in old traces {
+    older.is_pinned and not outlasts(older, added, is_forced, look)
+  }
+
+  // This one holds even if `look` uses ports.
+  claim every older in traces {
+    any earlier in old traces { identical(older, earlier) }
+  }
+
+  var was_pinned = false
+  for older in traces.take() {
+    if not replaces(added, older, is_forced) or is_spared(older, added, look) {
+      traces.push(older)
+    } else if older.is_pinned {
+      was_pinned = true
+    }
+  }
+
+  was_pinned
+}
+
 // Any run replaces the trace that it repeats. A forced one replaces each that could apply at the
 // same time as it does, since any of those may hold the bad output that it's meant to get rid of.
 fn replaces(added: Trace, older: Trace, is_forced: Bool) -> Bool {
-  claim result == not outlasts(older, added, is_forced)
+  claim result == not is_told_apart(older, added, is_forced)
 
   if older.recipe != added.recipe { return false }
   if not is_forced { return older.inputs == added.inputs }
@@ -88,6 +243,8 @@ fn replaces(added: Trace, older: Trace, is_forced: Bool) -> Bool {
 // that forcing still gets rid of a bad output. What the run read is the same in both. What it wrote
 // may have matched until then, and so may what can't be checked.
 fn is_spared<E>(older: Trace, added: Trace, look: fn(Str) -> Fingerprint? fails E) -> Bool {
+  claim result == (older.is_pinned and is_outdated(older, added, look))
+
   if not older.is_pinned { return false }
   for name, recorded in older.inputs {
     if added.inputs.has(name) or added.outputs.has(name) { continue }
@@ -98,8 +255,17 @@ fn is_spared<E>(older: Trace, added: Trace, look: fn(Str) -> Fingerprint? fails 
   false
 }
 
+pub spec fn History.is_trimmed(self, earlier: History, limit: Int) -> Bool {
+  identical(@traces, within(earlier.traces, limit))
+    and identical(@produces, earlier.produces)
+    and identical(@setback, earlier.setback)
+    and identical(@last_reasons, earlier.last_reasons)
+}
+
 // Drops the least recently used of the unpinned traces, until there are no more than `limit`.
 pub fn History.trim(edit self, limit: TraceLimit) {
+  claim identical(@traces, within(old @traces, limit))
+
   var unpinned = 0
   @traces.retain(trace => {
     if not trace.is_pinned { unpinned += 1 }
@@ -107,14 +273,31 @@ pub fn History.trim(edit self, limit: TraceLimit) {
   })
 }
 
+// Says that the first trace, if there is one, has been pinned, and that nothing else has changed.
+pub spec fn pins_first(after: [Trace], before: [Trace]) -> Bool {
+  after.size == before.size and every at, trace in after {
+    is_same_run(trace, before[at]) and trace.is_pinned == (at == 0 or before[at].is_pinned)
+  }
+}
+
+pub spec fn unpins(after: [Trace], before: [Trace]) -> Bool {
+  after.size == before.size
+    and every at, trace in after { is_same_run(trace, before[at]) and not trace.is_pinned }
+}
+
 // Pins the first trace, and says whether there is one.
 pub fn History.pin(edit self) -> Bool {
+  claim result == ((old @traces).size > 0) and pins_first(@traces, old @traces)
+  claim unpinned_count(@traces) <= unpinned_count(old @traces)
+
   edit latest = @traces.first() else return false
   latest.is_pinned = true
   true
 }
 
 pub fn History.unpin(edit self, limit: TraceLimit) {
+  claim unpins(@traces, (old @traces).first_items(limit))
+
   @traces.truncate(limit)
   for edit trace in @traces { trace.is_pinned = false }
 }
@@ -123,6 +306,7 @@ pub fn History.unpin(edit self, limit: TraceLimit) {
 pub fn History.reuse(edit self, at: Size) {
   require at < @traces.size
   claim identical(@traces, [(old @traces)[at]] + (old @traces)[..at] + (old @traces)[at + 1..])
+  claim unpinned_count(@traces) == unpinned_count(old @traces)
   claim @starts_afresh()
 
   trace = @traces.remove(at)

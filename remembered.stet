@@ -15,10 +15,10 @@ import ./choice {
   Choice, can_fail, choose, is_borne_out, is_complete, is_repeated, is_restorable, is_up_to_date,
   restores,
 }
-import ./history { History, kept }
+import ./history { History, adds_first, pinned, pins_first, unpinned_count, unpins, within }
 import ./reason
 import ./run as runs
-import ./trace as traces { Survey, finds, finds_all, is_change_of, leaves }
+import ./trace as traces { Survey, finds, finds_all, is_change_of, is_same_run, leaves }
 import ./written { Written, note_outputs, notes, passes_over, sorts_out, sweep }
 
 pub type Change = traces.Change
@@ -43,12 +43,26 @@ pub type Record {
   histories: Map<Text, History>,
   written: Written,
 }
+  claim every _, known in @histories { unpinned_count(known.traces) <= @max_traces }
+
   // Only `finish` makes a trace, so each one came from a recorded run of its task.
   claim every pub method except [finish] {
     every task: Text {
       every trace in @traces(task) {
-        any earlier in (old self).traces(task) { identical(trace, earlier) }
+        any earlier in (old self).traces(task) { is_same_run(trace, earlier) }
       }
+    }
+  }
+
+  // No other call makes, drops or moves a pin.
+  claim every pub method except [finish, pin, unpin, forget] {
+    every task: Text {
+      (every trace in @traces(task) {
+        any earlier in (old self).traces(task) { identical(trace, earlier) }
+      })
+        and every earlier in (old self).traces(task) {
+          not earlier.is_pinned or any trace in @traces(task) { identical(trace, earlier) }
+        }
     }
   }
 
@@ -115,6 +129,14 @@ spec fn Record.differs_only_in(self, task: Str, earlier: Record) -> Bool {
   }
 }
 
+spec fn Record.differs_only_in_traces(self, task: Str, earlier: Record) -> Bool {
+  @differs_only_in(task, earlier)
+    and identical(@written, earlier.written)
+    and (every name: Text { @produces(task, name) == earlier.produces(task, name) })
+    and @setback(task) == earlier.setback(task)
+    and @why_last_ran(task) == earlier.why_last_ran(task)
+}
+
 internal spec fn Record.has_history_of(self, task: Str, other: Record) -> Bool {
   identical(@histories.get(task), other.histories.get(task))
 }
@@ -173,7 +195,7 @@ pub fn Record.why_last_ran(self, task: Str) -> Reasons? { @histories.get(task)?.
 pub fn explain(reasons: [Reason]) -> Text { reason.explain(reasons) }
 
 // Says what makes each answer a right one.
-spec fn Record.justifies<E>(
+internal spec fn Record.justifies<E>(
   self,
   decision: Decision,
   task: Str,
@@ -321,12 +343,18 @@ pub fn Record.finish<E>(edit self, take run: Run, look: fn(Str) -> Fingerprint? 
       and identical(trace.inputs, (old run).inputs)
       and identical(trace.outputs, (old run).outputs)
       and @produces_just((old run).task, trace)
-      and identical(
-        @traces((old run).task)[1..],
-        kept((old self).traces((old run).task), trace, (old run).reasons.has(:forced), @max_traces),
-      )
   } else {
     @has_traces_of(old self) and @adds_products_of(old run, old self)
+  }
+
+  claim if succeeds and result is :recorded {
+    adds_first(
+      @traces((old run).task),
+      (old self).traces((old run).task),
+      (old run).reasons.has(:forced),
+      @max_traces,
+      look,
+    )
   }
 
   claim @differs_only_in((old run).task, old self)
@@ -474,25 +502,49 @@ pub fn Record.forget(edit self, task: Str) {
 pub fn Record.set_max_traces(edit self, max_traces: TraceLimit) {
   claim @max_traces == max_traces and identical(@written, old @written)
   claim every task: Text {
-    identical(@traces(task), (old self).traces(task).first_items(max_traces))
+    identical(@traces(task), within((old self).traces(task), max_traces))
       and (every name: Text { @produces(task, name) == (old self).produces(task, name) })
       and @setback(task) == (old self).setback(task)
       and @why_last_ran(task) == (old self).why_last_ran(task)
   }
 
-  for _, edit known in @histories { known.trim(max_traces) }
+  for _, edit known in @histories {
+    invariant every task: Text {
+      if (old @histories).get(task) is some(before) {
+        @histories.get(task) is some(now)
+          and if _rest.has(task) {
+            identical(now, before)
+          } else {
+            now.is_trimmed(before, max_traces)
+          }
+      } else {
+        not @histories.has(task)
+      }
+    }
+
+    known.trim(max_traces)
+  }
+
   @max_traces = max_traces
 }
 
 // Pins the trace that a task used most recently, so that the limit never drops it. Returns false if
 // the task has no trace. A run that replaces a pinned trace takes over its pin.
 pub fn Record.pin(edit self, task: Str) -> Bool {
+  claim result == ((old self).traces(task).size > 0)
+  claim pins_first(@traces(task), (old self).traces(task))
+    and @differs_only_in_traces(task, old self)
+  claim result or identical(self, old self)
+
   edit known = @histories.get(task) else return false
   known.pin()
 }
 
 // Takes off all of a task's pins, and drops any traces that are then over the limit.
 pub fn Record.unpin(edit self, task: Str) {
+  claim unpins(@traces(task), (old self).traces(task).first_items(@max_traces))
+  claim @differs_only_in_traces(task, old self)
+
   edit known = @histories.get(task) else return
   known.unpin(@max_traces)
 }
@@ -500,5 +552,7 @@ pub fn Record.unpin(edit self, task: Str) {
 // Returns a task's pinned traces, with the one that it used most recently first. Keep a copy of
 // each of their outputs, or they can't be restored.
 pub fn Record.pinned_traces(self, task: Str) -> List<Trace> {
+  claim identical(result, pinned(@traces(task)))
+
   @traces(task).filter(trace => trace.is_pinned)
 }

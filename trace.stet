@@ -14,6 +14,13 @@ pub type Contents = Map<Text, Fingerprint?>
 // pinned, the limit on traces doesn't apply to it.
 pub data Trace { recipe: Fingerprint, inputs: Contents, outputs: Contents, is_pinned: Bool = false }
 
+// Says that two traces are the same, apart from their pins.
+pub spec fn is_same_run(one: Trace, other: Trace) -> Bool {
+  one.recipe == other.recipe
+    and identical(one.inputs, other.inputs)
+    and identical(one.outputs, other.outputs)
+}
+
 // Something that isn't as it was recorded. In either field, none means absent.
 pub data Change { name: Text, recorded: Fingerprint?, found: Fingerprint? }
 
