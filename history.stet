@@ -62,8 +62,8 @@ pub spec fn within(traces: [Trace], limit: Int) -> [Trace] {
   }
 }
 
-// Says that an older trace isn't of the same run as a new one. If that was forced, it takes another
-// recipe, or a name that both read and found different things under.
+// Says that a new trace doesn't replace an older one. If it was forced, that takes another recipe,
+// or a name that both read and found different things under.
 spec fn is_told_apart(older: Trace, added: Trace, is_forced: Bool) -> Bool {
   older.recipe != added.recipe
     or if is_forced {
@@ -185,6 +185,8 @@ pub fn History.add<E>(
   spec added = trace
   is_pinned = drop_replaced(edit @traces, trace, is_forced, look)
   trace.is_pinned = is_pinned
+
+  // What outlasts the new trace doesn't depend on whether that's pinned.
   prove every older in old @traces {
     outlasts(older, trace, is_forced, look) == outlasts(older, added, is_forced, look)
   }
@@ -280,6 +282,7 @@ pub spec fn pins_first(after: [Trace], before: [Trace]) -> Bool {
   }
 }
 
+// Says that the traces are the same, but that none is pinned.
 pub spec fn unpins(after: [Trace], before: [Trace]) -> Bool {
   after.size == before.size
     and every at, trace in after { is_same_run(trace, before[at]) and not trace.is_pinned }
