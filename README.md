@@ -147,12 +147,64 @@ fn main() {
 
 A plan also has the *cycles*, which are tasks that need each other, and the *clashes*, which are names that several tasks write. Neither stops it. [NOTES.md](NOTES.md#plans) has the exact rules.
 
+## Pinning a result
+A task only keeps its last few traces, so later edits push out those of a release. `pin` keeps the trace that a task used most recently, so that you can go back to it. The limit applies to the unpinned traces alone.
+
+```stet
+import tools/remembered { Record }
+
+// Call it once the release is built. Each call adds a pin, and leaves the earlier ones.
+fn pin_release(edit record: Record, tasks: [Text]) {
+  for task in tasks {
+    if not record.pin(task) { Console.print("{task} has no result to pin") }
+  }
+}
+
+// The package keeps no content, so going back needs your copies of these.
+fn copies_to_keep(record: Record) -> Set<(Text, Text)> {
+  var copies = Set<(Text, Text)>()
+  for task in record.tasks() {
+    for trace in record.pinned_traces(task) {
+      for name, output in trace.outputs {
+        if output is some(fingerprint) { copies.add((name, fingerprint)) }
+      }
+    }
+  }
+
+  copies
+}
+
+fn compile(edit record: Record, source: Str) {
+  var run = record.start("compile", "cc", [:no_trace])
+  run.read("src", source)
+  run.wrote("obj", "obj of {source}")
+  if record.finish(take run, _ => source) is :discarded(_) { Console.print("src changed") }
+}
+
+fn main() {
+  var record = Record.new()
+  compile(edit record, "release")
+  pin_release(edit record, ["compile"])
+  for edit_number in 0..20 { compile(edit record, "edit {edit_number}") }
+  for (name, fingerprint) in copies_to_keep(record) {
+    Console.print("keep {name}: {fingerprint}")  // keep obj: obj of release
+  }
+
+  record.unpin("compile")  // It's now over the limit, so the release's trace goes.
+}
+```
+
+- A pinned trace stays until you `unpin` or `forget` its task. A run with the same recipe and inputs replaces it, and takes over its pin.
+- **Forcing a task still gets rid of a bad result, even a pinned one.** A forced run replaces each pinned trace whose recipe and inputs still matched, and takes over its pin. To find out, `finish` may look at that trace's other inputs. One that it can't check, or that the run wrote, is taken to have matched.
+- A pin gives no preference. Deciding, planning and leftovers treat the trace like any other, so its outputs can still be left over.
+- Pins are exported with the record, and older records load with none. Versions from before pins can't load this one's records.
+
 ## Calls
-`look(name)` is your function that returns a name's present fingerprint, or none if it's absent. If it can't tell, it should fail. In `decide`, `preview` and `plan`, that name then matches nothing, not even absence, and a reason says that it couldn't be checked. `leftovers` lists it as `unchecked`, and `finish` passes the failure on. `has_copy(name, fingerprint)` says whether you could put that output back. If you keep no copies, return false. Its failure is passed on.
+`look(name)` is your function that returns a name's present fingerprint, or none if it's absent. If it can't tell, it should fail. In `decide`, `preview` and `plan`, that name then matches nothing, not even absence, and a reason says that it couldn't be checked. `leftovers` lists it as `unchecked`, and `finish` passes the failure on if the run read that name. `has_copy(name, fingerprint)` says whether you could put that output back. If you keep no copies, return false. Its failure is passed on.
 
 | Call | What it does |
 |-|-|
-| `Record.new(max_traces: 8)` | Makes an empty record. A *trace* is one run's recipe, inputs and outputs. Each task drops its least recently used trace when it has too many. |
+| `Record.new(max_traces: 8)` | Makes an empty record. A *trace* is one run's recipe, inputs and outputs. Each task drops its least recently used unpinned trace when it has too many of those. |
 | `decide(task, recipe, look, has_copy)` | Returns `:skip`, `:restore(changes)` or `:run(reasons)`. It looks at each name at most once. |
 | `preview(…)` | Gives the same answer and changes nothing, for a dry run of one task. |
 | `plan(tasks, look, has_copy)` | Takes a `Task { name, recipe, is_forced }` for each task, and returns the `steps`, `cycles` and `clashes`. It changes nothing, and looks at each name at most once. It fails with `RepeatedTask` if a task is listed twice. |
@@ -163,6 +215,9 @@ A plan also has the *cycles*, which are tasks that need each other, and the *cla
 | `abandon(take run)` | Ends a run that failed. |
 | `leftovers(tasks, look)` | Lists the outputs that none of `tasks` produces, in sorted lists: `untouched` ones are safe to remove, `still_read` ones are unchanged but one of `tasks` reads them, `edited` ones were changed, and `look` failed on the `unchecked` ones. Pass every task that exists, after the runs have ended. |
 | `disown(name)` | Stops listing a leftover that you've removed, or that's meant to stay. |
+| `pin(task)` | Pins the trace that the task used most recently. If it has none, this returns false and changes nothing. |
+| `unpin(task)` | Takes off all the task's pins. If it's then over the limit, its least recently used traces go at once. |
+| `pinned_traces(task)` | Lists its pinned traces, most recently used first. They're in `traces(task)` too, with `is_pinned` set. |
 | `to_bytes()`, `Record.from_bytes(saved)` | Exports and loads the record. Loading fails with `:damaged` or `:incompatible`. |
 | `why_last_ran(task)`, `explain(reasons)` | Give the reasons for a task's latest run, and put reasons in words. |
 | `tasks()`, `traces(task)`, `forget(task)`, `set_max_traces(n)` | Show and trim what's remembered. |
@@ -195,8 +250,14 @@ A plan also has the *cycles*, which are tasks that need each other, and the *cla
 **Recording**
 - A run is recorded exactly when none of its reports contradicts an earlier one, and no input differs at `finish`. So one that nothing disturbs is recorded, and its task is then skipped.
 - Only `finish` makes a trace, which holds the run's recipe, inputs and outputs. Deciding, running or forgetting one task never changes another's traces.
-- A trace is dropped only when a run with the same recipe and inputs replaces it, when it's the least recently used and over the limit, when its task is forgotten, or by a forced run.
-- A forced run that's recorded drops every older trace of its task and recipe, unless the two found different things under a name that both have as an input. Absent counts as a thing found. So no trace whose recipe and inputs still matched is left. A forced run that isn't recorded drops nothing.
+- A trace is dropped only when a run with the same recipe and inputs replaces it, when it's the least recently used of the unpinned ones and over the limit, when its task is forgotten, or by a forced run.
+- A forced run that's recorded drops every older trace of its task and recipe, unless the two found different things under a name that both have as an input. Absent counts as a thing found. It also spares a pinned trace with an input that `finish` finds to be different, and that the run didn't write. So no trace whose recipe and inputs still matched is left, pinned or not. A forced run that isn't recorded drops nothing.
+
+**Pins**
+- No task has more unpinned traces than the limit, and the limit never drops a pinned one. If none is pinned, it keeps just the most recent.
+- A pinned trace is only lost to `unpin`, `forget` or a recorded run of its task and recipe, whose trace is then pinned. That run has the same inputs, or else it was forced, and each of the pinned trace's inputs matched, couldn't be checked or was written by the run. No other run gets a pin.
+- `pin` says whether the task has a trace, pins the most recent, and changes nothing else. `unpin` leaves the task's most recent traces, up to the limit, with no pins. `pinned_traces` lists just the pinned ones, in order.
+- A decision after pinning is a right one for the record as it was, and the same names are in each list of leftovers. The claims on deciding, planning and leftovers hold whatever is pinned. That the answers are exactly the same, in the same order, and that a plan is, is only tested.
 
 **Leftovers**
 - A name is listed only if a run reported writing it. What a listed task produces never is, whether that's in the trace that it used most recently, or was written since by a run that failed or was discarded. A forgotten task produces nothing until it runs again.
@@ -206,17 +267,17 @@ A plan also has the *cycles*, which are tasks that need each other, and the *cla
 - If a run reads a person's work and rewrites it, that doesn't make it an `untouched` leftover, even if the person made it during the run.
 
 **Restarting**
-- A record that's exported and loaded is the same as the original, with everything in the same order.
+- A record that's exported and loaded is the same as the original, with its pins, and everything in the same order.
 - Nothing loads unless it has the header, and the right CRC-32 of all that follows.
 
 **Where the proofs stop.** They suppose that `look` and `has_copy` change nothing, and give each question one answer, or fail, throughout a call. They take your reports as true, and suppose that you carry out each restore. They go by names, so a file that someone deletes and makes again between two calls is taken for the same one. They're about calls that return, so they don't rule out a panic or running out of memory. A loaded record is trusted to be one that the package exported, since a checksum doesn't stop forgery.
 
 ## What's only tested
-tests/model.tests compares the package with a plain model, through edits, failures, restarts, overlapping runs and every call above but `plan`. Its tasks remove, share and rewrite files, and its `look` and `has_copy` sometimes fail. tests/plan_model.tests does the same for the plans of random projects, and then carries each one out. They and the example tests are all that check these:
+tests/model.tests compares the package with a plain model, through edits, failures, restarts, pins, overlapping runs and every call above but `plan`. Its tasks remove, share and rewrite files, and its `look` and `has_copy` sometimes fail. tests/plan_model.tests does the same for the plans of random projects, and then carries each one out. They and the example tests are all that check these:
 - A skip or a restore leaves the files as a fresh run would, if the task reports all that it reads.
 - The order of reasons, changes and leftovers, and that none is listed twice.
 - A plan's exact order, its cycles and clashes, whom a task waits for, that a planned run leaves out no settled reason, and which repeat is named.
-- `decide` and `plan` look at each name at most once, even if that fails. A failure of `has_copy`, or of `look` in `finish`, is always passed on.
+- `decide` and `plan` look at each name at most once, even if that fails. A failure of `has_copy`, or of `look` on a run's input in `finish`, is always passed on.
 - `preview` picks the same trace as `decide`, when several could be restored.
 - A discarded run names every input that changed.
 - `traces` and `why_last_ran` report what's stored, which the claims rely on, and `tasks` lists every task.
@@ -224,6 +285,6 @@ tests/model.tests compares the package with a plain model, through edits, failur
 - The checksum notices a record that's cut short, added to or has a bit wrong, and earlier versions' records still load.
 - The demo, on a simulated disk, including its message for a discarded run.
 
-Loading checks at run time that each task is down as producing the outputs of its latest trace, and refuses the record as `:incompatible` if not.
+Loading checks at run time that each task is down as producing the outputs of its latest trace, and has no more unpinned traces than the limit. It refuses the record as `:incompatible` if not.
 
-The record is held in memory and exported whole. In test/large.stet, 10,000 tasks with 8 traces of 20 inputs export to 177 MB, which loads in about a second. Skipping them all takes under 0.1 s, apart from the cost of real fingerprints. In test/large_plan.stet, planning as many takes 0.1 to 0.3 s, even in one chain or one cycle. But a wait names every task that it's for, so if thousands of tasks write one name and have to wait, the plan itself grows with the square of their number.
+The record is held in memory and exported whole. In test/large.stet, 10,000 tasks with 8 traces of 20 inputs export to 177 MB, which loads in about a second. Skipping them all takes under 0.1 s, apart from the cost of real fingerprints. Nothing limits a task's pins, and each one adds a trace for its decisions to go through. In test/large_plan.stet, planning as many takes 0.1 to 0.3 s, even in one chain or one cycle. But a wait names every task that it's for, so if thousands of tasks write one name and have to wait, the plan itself grows with the square of their number.
