@@ -242,35 +242,39 @@ fn main() {
 - `decide` and `preview` only fail if `has_copy` can. If `decide` fails or says to run, it changes nothing.
 
 **Planning**
-- If you decide each task when its turn comes, a planned skip is a skip, a planned restore is a restore with the same changes, and a planned run that isn't forced is a run, for those reasons at least. That supposes that the earlier restores are done, that each other earlier step changed only names that it made unsettled, and that nothing else has changed, including the copies.
-- Every listed task has a step, and it's the first of the four kinds in NOTES.md that applies. So a task never waits if it could be skipped, or if no unsettled name matters to it. Whom it waits for is only tested.
-- No task comes before one that it needs, unless the plan reports a cycle that has both. The search for the order isn't proved, so this rule, and that no task is left out, are checked on every call, which would panic if they failed. That a reported cycle is a real one is only tested.
+
+Once a task's step is to run or wait, each name that it's known to write is *unsettled* for the later steps.
+- If you decide each task when its turn comes, a planned skip is a skip, a planned restore is a restore with the same changes, and a planned run that isn't forced is a run, for those reasons at least. That supposes that you do the earlier restores, that each earlier task changes only the names that it made unsettled, and that nothing else changes, including the copies.
+- Each step is the first of [the four kinds in NOTES.md](NOTES.md#plans) that applies. So a task only waits if a trace that could still match has an unsettled name, and no trace without one lets it be skipped. Whom it waits for is only tested.
+- Every listed task has a step, and none comes before one whose output it reads, going by their latest traces, unless the plan reports a cycle that has both. The search for the order isn't proved, so this is checked on every call, which would panic if it failed. That a reported cycle is a real one is only tested.
 - `plan` is refused just when a task is repeated, and otherwise only fails if `has_copy` can. It can't change the record, which it's only given to read.
 
 **Recording**
-- A run is recorded exactly when none of its reports contradicts an earlier one, and no input differs at `finish`. So one that nothing disturbs is recorded, and its task is then skipped.
+- A run is recorded exactly when each input stays as it was first read, both in the run's later reports and at `finish`, and what it wrote reads back as it was written. So a run that changes its own input isn't recorded. One whose reports all agree with what's there is recorded, and its task is then skipped.
 - Only `finish` makes a trace, which holds the run's recipe, inputs and outputs. Deciding, running or forgetting one task never changes another's traces.
 - A trace is dropped only when a run with the same recipe and inputs replaces it, when it's the least recently used of the unpinned ones and over the limit, when its task is forgotten, or by a forced run.
-- A forced run that's recorded drops every older trace of its task and recipe, unless the two found different things under a name that both have as an input. Absent counts as a thing found. It also spares a pinned trace with an input that `finish` finds to be different, and that the run didn't write. So no trace whose recipe and inputs still matched is left, pinned or not. A forced run that isn't recorded drops nothing.
+- A forced run that's recorded leaves no older trace of its task whose recipe and inputs match at `finish`, pinned or not. But a run that's still open can record the bad result again. A forced run that isn't recorded drops nothing.
+- A forced run may drop traces that don't match, too. Of those with its recipe, it spares just two kinds: one that disagrees with it about an input that both have, and a pinned one with an input that `finish` finds to be different, and that the run didn't write.
 
 **Pins**
-- No task has more unpinned traces than the limit, and the limit never drops a pinned one. If none is pinned, it keeps just the most recent.
-- A pinned trace is only lost to `unpin`, `forget` or a recorded run of its task and recipe, whose trace is then pinned. That run has the same inputs, or else it was forced, and each of the pinned trace's inputs matched, couldn't be checked or was written by the run. No other run gets a pin.
+- No task has more unpinned traces than the limit, and the limit never drops a pinned one. Of the unpinned ones, it keeps those that were used most recently.
+- A pinned trace stays until you `unpin` or `forget` its task, or a run with the same recipe replaces it and takes over its pin. That run either has the same inputs, or is a forced run that doesn't spare it, as above. No other run gets a pin.
 - `pin` says whether the task has a trace, pins the most recent, and changes nothing else. `unpin` leaves the task's most recent traces, up to the limit, with no pins. `pinned_traces` lists just the pinned ones, in order.
-- A decision after pinning is a right one for the record as it was, and the same names are in each list of leftovers. The claims on deciding, planning and leftovers hold whatever is pinned. That the answers are exactly the same, in the same order, and that a plan is, is only tested.
+- Pinning doesn't change whether a task is skipped, restored or run, or which names are in each list of leftovers. The rules on deciding, planning and leftovers hold whatever is pinned. That pinning leaves every detail of an answer or a plan the same is only tested.
 
 **Leftovers**
 - A name is listed only if a run reported writing it. What a listed task produces never is, whether that's in the trace that it used most recently, or was written since by a run that failed or was discarded. A forgotten task produces nothing until it runs again.
-- Every other output that's still there is listed, unless it has been disowned, removed by a task or found gone since it was last produced, or the task read something there that someone else had made. It's `unchecked` if `look` fails on it, and is then still remembered. Otherwise it's `edited` if it doesn't have the fingerprint that the record last noted for it. If it does, it's `still_read` when a listed task found it present as an input, in the trace that it used most recently, and otherwise it's `untouched`.
+- Every other output that's still there is listed, unless it has been disowned, removed by a task or found gone since it was last produced, or the task only rewrote someone else's work. The record only learns of a run's outputs at `finish` or `abandon`, so what only a killed run wrote is never listed.
+- A leftover is `unchecked` if `look` fails on it, and is then still remembered. It's `edited` if it doesn't have the fingerprint that the record last noted. Otherwise it's `still_read` if a listed task found it present in the trace that it used most recently, and `untouched` if none did. What only an older trace read doesn't count, even if that's pinned.
 - `leftovers` never fails, and what couldn't be checked is never `untouched`.
-- If a listed task's latest trace matches what's there, nothing that it read or wrote is `untouched`, so removing those leaves it up to date.
+- If a listed task's latest trace matches what's there, no name that it read or wrote is `untouched`.
 - If a run reads a person's work and rewrites it, that doesn't make it an `untouched` leftover, even if the person made it during the run.
 
 **Restarting**
 - A record that's exported and loaded is the same as the original, with its pins, and everything in the same order.
 - Nothing loads unless it has the header, and the right CRC-32 of all that follows.
 
-**Where the proofs stop.** They suppose that `look` and `has_copy` change nothing, and give each question one answer, or fail, throughout a call. They take your reports as true, and suppose that you carry out each restore. They go by names, so a file that someone deletes and makes again between two calls is taken for the same one. They're about calls that return, so they don't rule out a panic or running out of memory. A loaded record is trusted to be one that the package exported, since a checksum doesn't stop forgery.
+**Where the proofs stop.** They suppose that `look` and `has_copy` change nothing, and give each question one answer, or fail, throughout a call. They take your reports as true, and suppose that you carry out each restore. They go by names. So a file that someone deletes and makes again between two calls is taken for the same one, and a leftover that a task only reads through a link or in a folder's listing can be `untouched`. They're about calls that return, so they don't rule out a panic or running out of memory. A loaded record is trusted to be one that the package exported, since a checksum doesn't stop forgery.
 
 ## What's only tested
 tests/model.tests compares the package with a plain model, through edits, failures, restarts, pins, overlapping runs and every call above but `plan`. Its tasks remove, share and rewrite files, and its `look` and `has_copy` sometimes fail. tests/plan_model.tests does the same for the plans of random projects, and then carries each one out. They and the example tests are all that check these:
