@@ -1,7 +1,7 @@
 # Notes
 
 ## Open questions about the spec
-- **Should a pinned trace outlast a forced run that reads other names than it did?** The ticket says that it outlasts later runs, but rule 8 says that it's never used again if its recipe and inputs still matched. We keep rule 8, so such a trace is dropped, and the forced run's trace takes over its pin. One that no longer matched stays. The alternative is to keep them all, but then forcing a task couldn't get rid of a pinned bad output.
+None.
 
 ## Rules that must always hold
 1. A task is skipped only when its recipe, inputs and outputs all match one recorded trace, and then it always is.
@@ -49,7 +49,7 @@
 ### Pins
 - Pinning a task pins the trace that it used most recently, however its last run ended, and says whether there was one. If not, nothing changes. Pinning twice is harmless, and a task may have any number of pinned traces.
 - A pinned trace outlasts later runs, until its task is unpinned or forgotten. But a run with the same recipe and inputs replaces it, and a forced run may drop it. Either way, the new trace takes over its pin.
-- A forced run drops a pinned trace as it does any other, unless `finish` finds that one of that trace's inputs is different now. An input that can't be checked, or that the forced run wrote, doesn't count as different, since it may have matched. That failure of `look` isn't passed on.
+- A forced run drops a pinned trace that matched or may have, and takes over its pin. That is, it drops one as it does any other, unless `finish` finds that one of that trace's inputs is different now. An input that can't be checked, or that the forced run wrote, doesn't count as different, since it may have matched. That failure of `look` isn't passed on.
 - The limit applies to each task's unpinned traces alone, also when it's lowered.
 - Unpinning a task takes off all its pins. If it's then over the limit, its least recently used traces go at once.
 - A pin gives no preference. The trace keeps its place among the task's traces, and deciding, planning and leftovers treat it like any other.
