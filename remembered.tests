@@ -427,6 +427,36 @@ test "an output that a task rewrote is left over unless a person had edited it" 
   expect record.left([], "x=tidy y=tidy") == "x y*"
 }
 
+// The task moves in to out, and its rerun finds nothing to do.
+fn Record.move_and_rerun(edit self) {
+  run = @run_of("t", "in=1", "in out=1", [:no_trace])
+  expect @finish(take run, name => look_in("out=1", name)) is :discarded(_)
+  @ran("t", "in", "")
+}
+
+test "a person's file that a task moved is in no list, until a task produces that name" {
+  var record = Record.new()
+  record.move_and_rerun()
+  expect record.left(["t"], "out=1") == "" and record.left([], "out=1") == ""
+  record.ran("t", "in=2", "out=2")
+  expect record.left([], "in=2 out=2") == "out"
+}
+
+test "a failed run that changed a person's file disowns even what its task had made before" {
+  var record = Record.new()
+  record.ran("t", "log=1", "old=1")
+  record.abandon(record.run_of("t", "log=1", "old=1 log=0"))
+  record = Record.from_bytes(record.to_bytes())
+  expect record.left([], "log=0 old=1") == ""
+}
+
+test "a task's output that another task moved can be left over" {
+  var record = Record.new()
+  record.ran("g", "", "in=1")
+  record.move_and_rerun()
+  expect record.left(["t", "g"], "out=1") == "out"
+}
+
 test "a forgotten task runs again, and its outputs can still be found" {
   var record = Record.new()
   for task in ["c", "b", "a"] { record.ran(task, "", "{task}.out=X") }
