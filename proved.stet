@@ -613,3 +613,35 @@ pub fn leftovers_after_rewriting(
 
   leftovers_in(world, edit record, tasks)
 }
+
+// The harm that rule 17 guards against: at any point, a run reads something that no task made, and
+// its last write to that name doesn't put it back. The only copy may now be in anything that the
+// run wrote, so however it ends, the record takes none of that for a task's work.
+pub fn end_after_moving(
+  world: World,
+  edit record: Record,
+  task: Str,
+  before: [Report],
+  name: Str,
+  theirs: Str,
+  after: [Report],
+  is_abandoned: Bool,
+) {
+  claim if not was_made(old record, before, name, theirs) and displaces(after, name, theirs) {
+    every report in before + after {
+      not report.is_write or record.last_written(report.name) is none
+    }
+  }
+
+  var run = record.start(task, "recipe")
+  for report in before { pass_on(report, edit run) }
+  run.read(name, theirs)
+  for report in after { pass_on(report, edit run) }
+  end_in(world, edit record, take run, is_abandoned)
+}
+
+// Says that these reports write a name, and that the last to do so leaves something else there.
+spec fn displaces(reports: [Report], name: Str, fingerprint: Str) -> Bool {
+  reports.last_where(report => report.is_write and report.name == name) is some(last)
+    and last.fingerprint != fingerprint
+}

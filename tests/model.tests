@@ -81,6 +81,20 @@ fn met_anothers_work(reports: [Report], name: Str) -> Bool {
   false
 }
 
+// Says that a run read something that neither it nor any task had made, and that it later removed
+// that or left it changed.
+fn may_have_moved(reports: [Report], written: Files) -> Bool {
+  for at, report in reports {
+    if report.is_write or report.content is none { continue }
+    own = reports[..at].last_where(it => it.is_write and it.name == report.name)
+    if own is some(earlier) and earlier.content == report.content { continue }
+    last = reports[at..].last_where(it => it.is_write and it.name == report.name) else continue
+    if last.content != report.content and written.get(report.name) != report.content { return true }
+  }
+
+  false
+}
+
 fn differences(facts: Facts, files: Files) -> List<Change> {
   facts
     .map(((name, recorded)) => Change { name, recorded, found: files.get(name) })
@@ -184,6 +198,8 @@ fn Project.expected(self, task: Task, recipe: Recipe) -> Decision {
 }
 
 fn Project.note_writes(edit self, run: Past, reports: [Report]) {
+  is_disowned = may_have_moved(reports, @written)
+  if is_disowned { @answers.increment("moved") }
   for (name, content) in run.writes {
     if content is not none { @products.get_or_insert(run.task, []).push(name) }
     rewrote_a_persons = met_anothers_work(reports, name)
@@ -191,6 +207,7 @@ fn Project.note_writes(edit self, run: Past, reports: [Report]) {
         fact => fact.0 == name and fact.1 is not none and fact.1 != @written.get(name)
       )
     if content is none or not rewrote_a_persons { set(edit @written, name, content) }
+    if is_disowned { @written.swap_remove(name) }
   }
 }
 
@@ -544,7 +561,7 @@ test "it still agrees over a long and mostly calm life" {
   }
 
   project.expect_many(["skip", "restore", "several apply", "discarded", "contradicted", "leftover"])
-  project.expect_many(["ousted", "still read"])
+  project.expect_many(["ousted", "still read", "moved"])
 }
 
 test "it still agrees while several runs take turns" {

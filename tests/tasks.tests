@@ -5,9 +5,10 @@ pub type Task = one | two
 // Each recipe does what `plain` does, and:
 // - `fancy` removes an output, shares one with the other task, and reads two things again.
 // - `tidy` rewrites an input, which is a source for one and an output for two.
+// - `greedy` removes that input instead.
 // - `wary` looks at its output before it writes it.
 // But `careless` doesn't report that it depends on a, so several of its traces can apply at once.
-pub type Recipe = plain | fancy | tidy | wary | careless
+pub type Recipe = plain | fancy | tidy | greedy | wary | careless
 
 pub type Files = Map<Text, Text>
 pub data Report { is_write: Bool, name: Text, content: Text? }
@@ -48,9 +49,10 @@ fn Job.plan(self) -> List<Action> {
     actions.extend([:write("common", "draft"), :read("common"), :write("common", made), :read("a")])
   }
 
-  if @recipe is :tidy {
+  if @recipe is :tidy | :greedy {
     messy = if @task is :two { "one_x" } else { inputs[1] }
-    if @seen(messy) is not none { actions.push(:write(messy, "q")) }
+    content: Text? = if @recipe is :tidy { "q" } else { none }
+    if @seen(messy) is not none { actions.push(:write(messy, content)) }
   }
 
   actions
