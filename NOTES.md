@@ -20,6 +20,7 @@ None.
 14. The limit never drops a pinned trace, and no task has more unpinned traces than the limit.
 15. Pinning by itself changes no decision, plan or list of leftovers.
 16. If I never pin, every answer is as it would be if there were no pins.
+17. Removing the `untouched` leftovers never loses work that a run moved from a person's file, unless a task has produced that name since.
 
 ## Other rules that a user would notice
 - A skip by any trace is preferred to a restore. Among equals, the trace that was used most recently wins.
@@ -40,6 +41,7 @@ None.
 - A task still reads the inputs that it found present in the trace that it used most recently, whatever fingerprint they had then. What only its older traces read doesn't count.
 - What only a failed or discarded run has read isn't "still read". So if a task starts to read a retired task's output, and that run fails, the output is still `untouched`.
 - Something that a task read and then rewrote doesn't become a leftover, unless a task had made it. A name that it only found absent is its own. If a read shows that someone made or changed a name during the run, nothing that the run writes to it is noted as a task's work.
+- If a run removes or leaves changed something that it read, and that no task had made, every name that it wrote is disowned, however the run ends. That covers what a person put there during the run, but not what the run put back as it was. A task had made it if the record, when the run ends, has that fingerprint down as the name's last output. So what's been disowned counts as a person's.
 - A leftover that `leftovers` finds to be gone is forgotten, and so is an output that a run or a restore removes, until a task produces it again.
 - Two tasks may write the same name. It's left over only when neither produces it.
 - A forgotten task's outputs are leftovers, even if it's passed to `leftovers`.

@@ -228,6 +228,7 @@ fn main() {
 - Have `look` answer for a name that has become a folder, or whose folder has become a file. It's asked about names that only past runs used, and no trace that has one is used while it fails.
 - Report an output even if you didn't rewrite it because it was already right, or it becomes a leftover.
 - A run that reads a name and then changes it isn't recorded. If that's just its lock file or its old output, and the result can't depend on it, leave that read out.
+- Take a file that a task has moved to safety before that name is produced again. If a run removes or leaves changed something that it read, and that no task had made, every name that it wrote is disowned. **That only lasts until a later run, skip or restore produces the name,** which is then a task's work again, and can be `untouched`. It also needs you to report the read before the write or the removal, and to `finish` or `abandon` the run.
 - Spell each name one way, since `./a` and `a` are different names, and decide a task after those whose outputs it reads, as in a plan.
 - `disown` each leftover that you remove. Otherwise a file that someone puts there before your next call of `leftovers` is taken for it.
 - To have a task done again, force it, by calling `start` with no reasons. Don't `forget` it, since that makes its outputs leftovers until it has run.
@@ -264,11 +265,12 @@ Once a task's step is to run or wait, each name that it's known to write is *uns
 
 **Leftovers**
 - A name is listed only if a run reported writing it. What a listed task produces never is, whether that's in the trace that it used most recently, or was written since by a run that failed or was discarded. A forgotten task produces nothing until it runs again.
-- Every other output that's still there is listed, unless it has been disowned, removed by a task or found gone since it was last produced, or the task only rewrote someone else's work. The record only learns of a run's outputs at `finish` or `abandon`, so what only a killed run wrote is never listed.
+- Every other output that's still there is listed, unless it has been disowned by you or by a run that may have moved a person's work, removed by a task or found gone since it was last produced, or the task only rewrote someone else's work. The record only learns of a run's outputs at `finish` or `abandon`, so what only a killed run wrote is never listed.
 - A leftover is `unchecked` if `look` fails on it, and is then still remembered. It's `edited` if it doesn't have the fingerprint that the record last noted. Otherwise it's `still_read` if a listed task found it present in the trace that it used most recently, and `untouched` if none did. What only an older trace read doesn't count, even if that's pinned.
 - `leftovers` never fails, and what couldn't be checked is never `untouched`.
 - If a listed task's latest trace matches what's there, no name that it read or wrote is `untouched`.
 - If a run reads a person's work and rewrites it, that doesn't make it an `untouched` leftover, even if the person made it during the run.
+- If a run removes or leaves changed something that it read, and that no task had made, every name that it wrote is disowned, whether it's finished or abandoned. What a task had made is judged by the record when the run ends.
 
 **Restarting**
 - A record that's exported and loaded is the same as the original, with its pins, and everything in the same order.

@@ -283,6 +283,14 @@ pub fn finish_in(world: World, edit record: Record, take run: Run) -> Outcome {
 }
 
 fn end_in(world: World, edit record: Record, take run: Run, is_abandoned: Bool) {
+  claim every name: Text, theirs: Text {
+    if (old run).overwrote(name, theirs)
+        and (old run).outputs.get(name) != some(some(theirs))
+        and (old record).last_written(name) != theirs {
+      every output, _ in (old run).outputs { record.last_written(output) is none }
+    }
+  }
+
   if is_abandoned {
     record.abandon(take run)
   } else {
@@ -634,10 +642,35 @@ pub fn end_after_moving(
   }
 
   var run = record.start(task, "recipe")
-  for report in before { pass_on(report, edit run) }
+  for at, report in before {
+    invariant every done in before[..at] { not done.is_write or run.outputs.has(done.name) }
+    invariant if run.outputs.get(name) is some(written) {
+      any done in before[..at] {
+        done.is_write and done.name == name and done.fingerprint == written
+      }
+    }
+
+    pass_on(report, edit run)
+  }
+
+  spec is_theirs = not was_made(old record, before, name, theirs)
   run.read(name, theirs)
-  for report in after { pass_on(report, edit run) }
+  for at, report in after {
+    invariant every done in before { not done.is_write or run.outputs.has(done.name) }
+    invariant every done in after[..at] { not done.is_write or run.outputs.has(done.name) }
+    invariant if is_theirs { run.has_met(name, theirs) }
+    invariant if is_theirs and displaces(after[..at], name, theirs) {
+      run.overwrote(name, theirs) and run.outputs.has(name) and run.outputs[name] != theirs
+    }
+
+    pass_on(report, edit run)
+  }
+
+  spec outputs = run.outputs
   end_in(world, edit record, take run, is_abandoned)
+  prove if is_theirs and displaces(after, name, theirs) {
+    every output, _ in outputs { record.last_written(output) is none }
+  }
 }
 
 // Says that these reports write a name, and that the last to do so leaves something else there.

@@ -19,7 +19,9 @@ import ./history { History, adds_first, pinned, pins_first, unpinned_count, unpi
 import ./reason
 import ./run as runs
 import ./trace as traces { Survey, finds, finds_all, is_change_of, is_same_run, leaves }
-import ./written { Written, note_outputs, notes, passes_over, sorts_out, sweep }
+import ./written {
+  Written, note_outputs, note_run, notes, notes_run, passes_over, sorts_out, sweep,
+}
 
 pub type Change = traces.Change
 pub type Fingerprint = traces.Fingerprint
@@ -183,7 +185,7 @@ spec fn Record.has_output(self, name: Str) -> Bool {
 
 // Says that what a run wrote has been noted, and that no other name has become an output.
 spec fn Record.notes_outputs_of(self, run: Run, earlier: Record) -> Bool {
-  notes(@written, earlier.written, run.inputs, run.outputs, run.disturbed) and every name: Text {
+  notes_run(@written, earlier.written, run) and every name: Text {
     if @has_output(name) { earlier.has_output(name) or leaves(run.outputs, name) }
   }
 }
@@ -321,6 +323,8 @@ pub fn Record.start(edit self, task: Str, recipe: Str, reasons: Reasons = [:forc
   claim result.task == task and result.recipe == recipe and result.reasons == reasons
   claim result.inputs.is_empty() and result.outputs.is_empty() and result.conflicts.is_empty()
   claim result.disturbed.is_empty()
+    and result.intrusions.is_empty()
+    and result.overwritten.is_empty()
 
   run = runs.new_run(task, recipe, reasons)
   @note(run, :unfinished)
@@ -402,12 +406,11 @@ fn Record.end(edit self, run: Run, take setback: Setback) {
     and @has_traces_of(old self)
     and @differs_only_in(run.task, old self)
   claim @setback(run.task) == old setback and @why_last_ran(run.task) == run.reasons
-  claim notes(@written, old @written, run.inputs, run.outputs, run.disturbed)
-    and @adds_products_of(run, old self)
+  claim notes_run(@written, old @written, run) and @adds_products_of(run, old self)
 
   @note(run, setback)
   @histories[run.task].add_products(run.outputs)
-  note_outputs(edit @written, run.inputs, run.outputs, run.disturbed)
+  note_run(edit @written, run)
 }
 
 // Notes a run that has left no trace, or none so far.

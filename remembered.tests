@@ -357,7 +357,7 @@ test "a source that appeared midway, and that the task then rewrote, is never le
   expect record.left(["format"], "source=tidy") == ""
 }
 
-test "an output that a person edited midway, and that the task then rewrote, counts as edited" {
+test "an output that a person edited midway, and that the task then rewrote, is disowned" {
   var record = Record.new()
   record.ran("generate", "", "x=X")
   var run = record.start("format", "r")
@@ -365,7 +365,7 @@ test "an output that a person edited midway, and that the task then rewrote, cou
   run.read("x", "mine")
   run.wrote("x", "tidy")
   record.abandon(take run)
-  expect record.left([], "x=tidy") == "x*"
+  expect record.left([], "x=tidy") == ""
 }
 
 test "an output that its task looked for before making it can be left over" {
@@ -423,8 +423,9 @@ test "what only a failed or discarded run has read isn't still read" {
 test "an output that a task rewrote is left over unless a person had edited it" {
   var record = Record.new()
   record.ran("generate", "", "x=X y=Y")
-  record.abandon(record.run_of("format", "x=X y=mine", "x=tidy y=tidy"))
-  expect record.left([], "x=tidy y=tidy") == "x y*"
+  (rewritten, left) = each(("x=tidy y=mine", "x y*"), ("x=tidy y=tidy", ""))
+  record.abandon(record.run_of("format", "x=X y=mine", rewritten))
+  expect record.left([], rewritten) == left
 }
 
 // The task moves in to out, and its rerun finds nothing to do.
@@ -455,6 +456,43 @@ test "a task's output that another task moved can be left over" {
   record.ran("g", "", "in=1")
   record.move_and_rerun()
   expect record.left(["t", "g"], "out=1") == "out"
+}
+
+test "a moved file is safe however the run ends, even if the person made it midway" {
+  var record = Record.new()
+  record.ran("g", "", "in=1")
+  var run = record.run_of("t", each("", "in", "in=1"), each("", "in=draft"))
+  run.read("in", "mine")
+  run.wrote("out", "mine")
+  run.wrote("in", each(none, some("1"), some("draft")))
+  match each("failed", "discarded", "unfinished") {
+    "failed" => record.abandon(take run)
+    "discarded" => expect record.finish(take run, _ => none) is :discarded(_)
+    else => {
+      run.read("a", "1")
+      expect record.finish(take run, unreadable) fails Unreadable {}
+    }
+  }
+
+  expect record.left([], "out=mine") == ""
+}
+
+test "a run moves nothing if it puts a person's file back, or if it was the person who changed it" {
+  var record = Record.new()
+  var run = record.run_of("t", "in=1", "in x=1 out=1")
+  run.wrote("in", "1")
+  run.read("x", "mine")
+  run.read("in", each(none, some("1"), some("2")))
+  record.abandon(take run)
+  expect record.left([], "x=mine out=1") == "out"
+}
+
+test "a skip or a restore makes a name that a move disowned a task's work again" {
+  var record = Record.new()
+  record.ran("t", "in=0", "out=0")
+  record.move_and_rerun()
+  expect record.ask("t", each("in=0 out=0", "in=0 out=1")) is :skip | :restore(_)
+  expect record.left([], "in=0 out=0") == "out"
 }
 
 test "a forgotten task runs again, and its outputs can still be found" {

@@ -14,6 +14,10 @@ pub unique type Run {
   pub readonly conflicts: Map<Text, Change>,
   // The names under which a read found something that someone else had put there during the run.
   internal readonly disturbed: Set<Text>,
+  // What those reads have found under each name, since the run last wrote it.
+  internal readonly intrusions: Map<Text, Set<Fingerprint>>,
+  // What the run read under each name and then wrote over or removed, apart from its own work.
+  internal readonly overwritten: Map<Text, Set<Fingerprint>>,
 }
 
 // This isn't Run.new, so that the package's users can only get a run from a record.
@@ -21,8 +25,31 @@ pub fn new_run(task: Str, recipe: Str, take reasons: Reasons) -> Run {
   claim result.task == task and result.recipe == recipe and result.reasons == old reasons
   claim result.inputs.is_empty() and result.outputs.is_empty() and result.conflicts.is_empty()
   claim result.disturbed.is_empty()
+    and result.intrusions.is_empty()
+    and result.overwritten.is_empty()
 
-  Run { task, recipe, reasons, inputs: Map(), outputs: Map(), conflicts: Map(), disturbed: Set() }
+  Run {
+    task,
+    recipe,
+    reasons,
+    inputs: Map(),
+    outputs: Map(),
+    conflicts: Map(),
+    disturbed: Set(),
+    intrusions: Map(),
+    overwritten: Map(),
+  }
+}
+
+internal spec fn Run.overwrote(self, name: Str, fingerprint: Str) -> Bool {
+  @overwritten.get(name) is some(lost) and lost.has(fingerprint)
+}
+
+// Says that the run has read this under a name, and wasn't just reading back what it wrote.
+internal spec fn Run.has_met(self, name: Str, fingerprint: Str) -> Bool {
+  (@inputs.get(name) is some(some(first)) and first == fingerprint)
+    or (@intrusions.get(name) is some(later) and later.has(fingerprint))
+    or @overwrote(name, fingerprint)
 }
 
 // Says that no report is taken back: an input keeps what it was first read as, and a conflict
@@ -72,6 +99,13 @@ pub fn Run.read(edit self, name: Str, found: Str?) {
         or (other == name and found is not none and reported.has(name) and reported[name] != found))
   }
 
+  claim identical(@overwritten, old @overwritten)
+  claim every other: Text, fingerprint: Text {
+    @has_met(other, fingerprint)
+      == ((old self).has_met(other, fingerprint)
+        or (other == name and found == fingerprint and @outputs.get(name) != some(found)))
+  }
+
   // Nothing else becomes an input, and inputs stay in the order in which they were first read.
   claim if @outputs.has(name) or (old @inputs).has(name) {
     identical(@inputs, old @inputs)
@@ -83,7 +117,9 @@ pub fn Run.read(edit self, name: Str, found: Str?) {
   if earlier is some(known) {
     if known == found { return }
     @note_conflict(Change { name, recorded: known, found })
-    if found is not none { @disturbed.add(name) }
+    theirs = found else return
+    @disturbed.add(name)
+    @intrusions.get_or_insert(name, Set()).add(theirs)
   } else {
     @inputs[name] = found
   }
@@ -100,9 +136,23 @@ pub fn Run.wrote(edit self, name: Str, written: Str?) {
   claim if @conflicts.is_empty() and @inputs.has(name) { @inputs[name] == written }
   claim identical(@inputs, old @inputs) and @notes_conflict(old self, name, @inputs, written)
   claim identical(@disturbed, old @disturbed)
+  claim every other: Text, fingerprint: Text {
+    @has_met(other, fingerprint) == (old self).has_met(other, fingerprint)
+      and @overwrote(other, fingerprint)
+        == if other == name {
+          @has_met(name, fingerprint)
+        } else {
+          (old self).overwrote(other, fingerprint)
+        }
+  }
 
   if @inputs.get(name) is some(known) and known != written {
     @note_conflict(Change { name, recorded: known, found: written })
+  }
+
+  if @inputs.get(name) is some(some(first)) { @overwritten.get_or_insert(name, Set()).add(first) }
+  if @intrusions.swap_remove(name) is some(later) {
+    @overwritten.get_or_insert(name, Set()).add_all(later)
   }
 
   @outputs[name] = written

@@ -1,5 +1,6 @@
 // Remembers everything that tasks have written, so that an output can be found even after the trace
 // or the task that made it is gone.
+import ./run { Run }
 import ./trace { Contents, Fingerprint, finds }
 
 // The fingerprint that each output was last given.
@@ -60,6 +61,44 @@ pub fn note_outputs(
     if inputs.get(name) is some(some(before)) and written.get(name) != before { continue }
     written[name] = fingerprint
   }
+}
+
+// Says that `after` is `before` once a run has ended.
+pub spec fn notes_run(after: Written, before: Written, run: Run) -> Bool {
+  has_displaced_work = any name: Text, theirs: Text {
+    run.overwrote(name, theirs)
+      and run.outputs.get(name) != some(some(theirs))
+      and before.get(name) != theirs
+  }
+
+  if has_displaced_work {
+    every name: Text {
+      if run.outputs.has(name) { not after.has(name) } else { after.get(name) == before.get(name) }
+    }
+  } else {
+    notes(after, before, run.inputs, run.outputs, run.disturbed)
+  }
+}
+
+// Notes the outputs of a run that has ended. But if it may have moved a person's work, any of them
+// could hold the only copy, so they're all disowned.
+pub fn note_run(edit written: Written, run: Run) {
+  claim notes_run(written, old written, run)
+
+  if may_have_moved_work(run, written) {
+    for name, _ in run.outputs { written.swap_remove(name) }
+  } else {
+    note_outputs(edit written, run.inputs, run.outputs, run.disturbed)
+  }
+}
+
+// Says that a run removed or left changed something that it read, and that no task had made.
+fn may_have_moved_work(run: Run, written: Written) -> Bool {
+  run.overwritten.any(
+    (name, lost) => lost.any(
+      theirs => run.outputs.get(name) != some(some(theirs)) and written.get(name) != theirs
+    )
+  )
 }
 
 // Says that a name is listed by what's there now, or else is gone and has been forgotten.
