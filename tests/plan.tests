@@ -118,6 +118,62 @@ test "an absent input and a failed run's output order the tasks too" {
   ]
 }
 
+// Ends a run that leaves no trace, in each way that it can.
+fn Record.spoil(edit self, task: Str, inputs: Str) {
+  run = @run_of(task, inputs, "")
+  match each("failed", "discarded", "unfinished") {
+    "failed" => @abandon(take run)
+    "discarded" => expect @finish(take run, _ => "edited") is :discarded(_)
+    else => expect @finish(take run, _ => fail Unreadable {}) fails Unreadable {}
+  }
+}
+
+test "what a failed run read orders the tasks, until its task is skipped" {
+  var record = Record.new()
+  record.ran("gen", "a=1", "g=1")
+  record.ran("app", "a=1 g=1", "x=1")
+  expect record.pin("gen") and record.pin("app")
+  record.ran("gen", "a=2", "g=2")
+  record.ran("app", "a=2", "x=2")
+  world = "a=1 g=2 x=2"
+  expect record.outline("app gen", world)
+    == ["app runs: input a changed", "gen restores g from 2 to 1"]
+
+  record.spoil("app", "a=1 g=2")
+  if each(false, true) { record = Record.from_bytes(record.to_bytes()) }
+  expect record.outline("app gen", world)
+    == ["gen restores g from 2 to 1", "app restores x from 2 to 1"]
+  expect record.leftovers(["app"], name => look_in(world, name)).untouched == ["g"]
+
+  expect record.decide("app", "r", name => look_in("a=2 x=2", name), (_, _) => true) == :skip
+  expect record.outline("app gen", "a=2 g=2 x=2") == ["app skips", "gen skips"]
+}
+
+test "what a failed run found absent orders the tasks, even after a run that read nothing" {
+  var record = Record.new()
+  record.ran("gen", "s=1", "g=1")
+  for inputs in ["g", ""] {
+    record.abandon(record.run_of("app", inputs, ""))
+    expect record.outline("app gen", "s=1")
+      == ["gen restores g from - to 1", "app runs: no run of it is recorded; its last run failed"]
+  }
+}
+
+test "what a failed run read can make a cycle, until its task is restored or recorded" {
+  var record = Record.new()
+  record.ran("t", "", "x=1")
+  record.ran("u", "x=1", "y=1")
+  record.spoil("t", "y=1")
+  expect record.outline("u t", "x=1 y=1") == ["u skips", "t skips", "cycle of u, t"]
+  if each(true, false) {
+    expect record.decide("t", "r", _ => none, (_, _) => true) is :restore(_)
+  } else {
+    record.ran("t", "", "x=1")
+  }
+
+  expect record.outline("u t", "x=1 y=1") == ["t skips", "u skips"]
+}
+
 test "a cycle is reported, and doesn't stop the plan" {
   var record = Record.new()
   record.ran("gen", "src=1", "doc=1")
