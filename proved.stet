@@ -298,6 +298,34 @@ fn end_in(world: World, edit record: Record, take run: Run, is_abandoned: Bool) 
   }
 }
 
+// The harm that rule 12 guards against: a run comes to nothing, and the next plan again has it read
+// another task's output before that task has had its turn.
+pub fn plan_after_failing(
+  world: World,
+  later: World,
+  edit record: Record,
+  take run: Run,
+  is_abandoned: Bool,
+  tasks: [Task],
+) -> Plan {
+  claim if succeeds
+      and (is_abandoned
+        or not (old run).conflicts.is_empty()
+        or not world.holds((old run).inputs)) {
+    every at, step in result.steps {
+      every next in result.steps[at + 1..] {
+        if step.task.name == (old run).task
+            and any name, _ in (old run).inputs { record.produces(next.task.name, name) } {
+          any cycle in result.cycles { cycle.has(step.task.name) and cycle.has(next.task.name) }
+        }
+      }
+    }
+  }
+
+  end_in(world, edit record, take run, is_abandoned)
+  plan_in(later, record, tasks)
+}
+
 pub fn leftovers_in(world: World, edit record: Record, tasks: [Text]) -> Leftovers {
   // Whatever can't be looked at, there's an answer. It neither offers that for removal nor loses
   // track of it.

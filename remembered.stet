@@ -143,7 +143,7 @@ internal spec fn Record.has_history_of(self, task: Str, other: Record) -> Bool {
   identical(@histories.get(task), other.histories.get(task))
 }
 
-spec fn Record.produces(self, task: Str, name: Str) -> Bool {
+internal spec fn Record.produces(self, task: Str, name: Str) -> Bool {
   @histories.get(task) is some(known) and known.produces.has(name)
 }
 

@@ -19,6 +19,8 @@ type Project {
   files: Files = Files { present: Map() },
   // What each task's failed or discarded runs have left since it last used a trace.
   left: Map<Text, List<Text>> = Map(),
+  // What those runs read.
+  tried: Map<Text, List<Text>> = Map(),
 }
 
 // Whether there's a copy depends on both arguments, and never changes.
@@ -61,13 +63,19 @@ fn Project.run(edit self, number: Size) {
   }
 
   @left.get_or_insert(task, []).extend(run.outputs.filter((_, it) => it is not none).keys())
+  @tried.get_or_insert(task, []).extend(run.inputs.keys())
   if @rng.below(8) == 0 { return @record.abandon(take run) }
-  if @record.finish(take run, name => @files.look(name)) is :recorded { @left.swap_remove(task) }
+  if @record.finish(take run, name => @files.look(name)) is :recorded { @note_use(task) }
+}
+
+fn Project.note_use(edit self, task: Str) {
+  @left.swap_remove(task)
+  @tried.swap_remove(task)
 }
 
 fn Project.decide(edit self, task: Task) -> Decision {
   decision = @record.decide(task.name, task.recipe, name => @files.look(name), has_copy)
-  if decision is not :run(_) { @left.swap_remove(task.name) }
+  if decision is not :run(_) { @note_use(task.name) }
   if decision is :restore(changes) {
     for change in changes { @files.present[change.name] = change.recorded }
   }
@@ -84,6 +92,7 @@ fn Project.any_tasks(edit self) -> List<Task> {
 // The model starts here.
 fn Project.reads(self, task: Task) -> List<Text> {
   @record.traces(task.name).first_items(1).flat_map(trace => trace.inputs.keys())
+    + (@tried.get(task.name) else [])
 }
 
 fn Project.writes(self, task: Task) -> List<Text> {
