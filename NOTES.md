@@ -15,7 +15,7 @@ None.
 9. Nothing that a listed task still reads, or that couldn't be checked, is called `untouched`.
 10. A task is never skipped or restored on the strength of something that couldn't be checked.
 11. If I decide and carry out the tasks in a plan's order, each planned skip or restore is exactly the answer that I get, and each planned run that isn't forced is still needed, for those reasons at least. That supposes that each run changes only names that its step made unsettled, and nothing else changes, including the copies.
-12. No task comes before one that it needs in a plan, unless they share a cycle.
+12. No task comes before one that it needs in a plan, counting what its failed runs read, unless they share a cycle.
 13. Planning changes nothing in the record.
 14. The limit never drops a pinned trace, and no task has more unpinned traces than the limit.
 15. Pinning by itself changes no decision, plan or list of leftovers.
@@ -59,7 +59,8 @@ None.
 
 ### Plans
 - A plan has one step for each listed task. A list that repeats a task is refused before anything is looked at, naming the first entry that repeats an earlier one. Unlisted tasks play no part.
-- A task *reads* the inputs of the trace that it used most recently, absent ones too. It *writes* that trace's outputs, removals too, and whatever its failed or discarded runs have left since. It doesn't write what only such a run has removed. It *needs* each other task that writes something that it reads.
+- A task *reads* the inputs of the trace that it used most recently, and those of its failed or discarded runs since it was last skipped, restored or recorded, absent ones too. It *writes* that trace's outputs, removals too, and whatever those runs have left. It doesn't write what only such a run has removed. It *needs* each other task that writes something that it reads.
+- A run counts as failed here if `finish` fails on it. A record from before failed runs' inputs were kept loads with none.
 - Tasks are placed in listed order, but before each come those that it needs, in listed order and by the same rule.
 - Tasks that need each other, directly or through others, form a *cycle*. They're placed together, in listed order, as soon as any of them is due. Before them comes whatever else any of them needs, taken as one list in listed order. A task that reads its own output is no cycle.
 - A *clash* is a name that several tasks write, even with the same fingerprint. Clashes are sorted by name. Cycles, and the tasks of a cycle or a clash, are in the plan's order. Neither stops the plan.

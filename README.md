@@ -143,7 +143,7 @@ fn main() {
 }
 ```
 
-**A plan goes by past runs, so it can't foresee new reads or writes.** A task that has never run seems to read and write nothing. So a tool should plan again after building, as this one does.
+**A plan goes by past runs, so it can't foresee new reads or writes.** A task that has never run seems to read and write nothing. So a tool should plan again after building, as this one does. What a failed or discarded run read counts too, until its task is next skipped, restored or recorded. So if a task fails because it ran too soon, the next plan puts it later.
 
 A plan also has the *cycles*, which are tasks that need each other, and the *clashes*, which are names that several tasks write. Neither stops it. [NOTES.md](NOTES.md#plans) has the exact rules.
 
@@ -223,7 +223,7 @@ fn main() {
 | `tasks()`, `traces(task)`, `forget(task)`, `set_max_traces(n)` | Show and trim what's remembered. |
 
 ## What's up to you
-- Report every input, and put whatever else affects the result, such as options and the tool's version, in the recipe.
+- Report every input, even in a run that fails, and put whatever else affects the result, such as options and the tool's version, in the recipe.
 - Fingerprint the very bytes that the task read. Otherwise a change that's undone before `finish` can't be noticed.
 - Have `look` answer for a name that has become a folder, or whose folder has become a file. It's asked about names that only past runs used, and no trace that has one is used while it fails.
 - Report an output even if you didn't rewrite it because it was already right, or it becomes a leftover.
@@ -232,7 +232,7 @@ fn main() {
 - Spell each name one way, since `./a` and `a` are different names, and decide a task after those whose outputs it reads, as in a plan.
 - `disown` each leftover that you remove. Otherwise a file that someone puts there before your next call of `leftovers` is taken for it.
 - To have a task done again, force it, by calling `start` with no reasons. Don't `forget` it, since that makes its outputs leftovers until it has run.
-- Save the record even if every task was skipped, since a skip can change which outputs are left over. To have a killed run explained as unfinished, save it after `start` too.
+- Save the record even if every task was skipped, since a skip can change which outputs are left over. Save it after a failure as well, since that can change the next plan's order. To have a killed run explained as unfinished, save it after `start` too.
 
 ## What's proved
 **Deciding**
@@ -247,7 +247,7 @@ fn main() {
 Once a task's step is to run or wait, each name that it's known to write is *unsettled* for the later steps.
 - If you decide each task when its turn comes, a planned skip is a skip, a planned restore is a restore with the same changes, and a planned run that isn't forced is a run, for those reasons at least. That supposes that you do the earlier restores, that each earlier task changes only the names that it made unsettled, and that nothing else changes, including the copies.
 - Each step is the first of [the four kinds in NOTES.md](NOTES.md#plans) that applies. So a task only waits if a trace that could still match has an unsettled name, and no trace without one lets it be skipped. Whom it waits for is only tested.
-- Every listed task has a step, and none comes before one whose output it reads, going by their latest traces, unless the plan reports a cycle that has both. The search for the order isn't proved, so this is checked on every call, which would panic if it failed. That a reported cycle is a real one is only tested.
+- Every listed task has a step, and none comes before one whose output it reads, going by their latest traces and the runs that have failed or been discarded since, unless the plan reports a cycle that has both. The search for the order isn't proved, so this is checked on every call, which would panic if it failed. That a reported cycle is a real one is only tested.
 - `plan` is refused just when a task is repeated, and otherwise only fails if `has_copy` can. It can't change the record, which it's only given to read.
 
 **Recording**

@@ -11,6 +11,8 @@ pub type History {
   // What the task is taken to produce: the outputs of its first trace, and whatever runs have
   // written since without leaving a trace.
   pub readonly produces: Set<Text>,
+  // The inputs of those runs, absent ones too.
+  pub readonly tried_inputs: Set<Text> = Set(),
   // Why the latest run was started.
   pub last_reasons: Reasons,
   // It's none again once the task has been skipped, restored or recorded.
@@ -29,6 +31,7 @@ pub fn History.new(take last_reasons: Reasons) -> History {
 // Says that the task produces just what its first trace does, and has had no setback since.
 pub spec fn History.starts_afresh(self) -> Bool {
   @setback is none
+    and @tried_inputs.is_empty()
     and @traces.size > 0
     and every name: Text { @produces.has(name) == leaves(@traces[0].outputs, name) }
 }
@@ -197,6 +200,7 @@ pub fn History.add<E>(
     older => outlasts(older, added, is_forced, look),
   )
   @produces = products(trace.outputs)
+  @tried_inputs = Set()
   @traces.insert(0, trace)
   @setback = none
   @trim(limit)
@@ -260,6 +264,7 @@ fn is_spared<E>(older: Trace, added: Trace, look: fn(Str) -> Fingerprint? fails 
 pub spec fn History.is_trimmed(self, earlier: History, limit: Int) -> Bool {
   identical(@traces, within(earlier.traces, limit))
     and identical(@produces, earlier.produces)
+    and identical(@tried_inputs, earlier.tried_inputs)
     and identical(@setback, earlier.setback)
     and identical(@last_reasons, earlier.last_reasons)
 }
@@ -314,15 +319,19 @@ pub fn History.reuse(edit self, at: Size) {
 
   trace = @traces.remove(at)
   @produces = products(trace.outputs)
+  @tried_inputs = Set()
   @traces.insert(0, trace)
   @setback = none
 }
 
-pub fn History.add_products(edit self, outputs: Contents) {
+// Notes what a run read and wrote, though it leaves no trace.
+pub fn History.add_attempt(edit self, inputs: Contents, outputs: Contents) {
   claim every name: Text {
     @produces.has(name) == ((old @produces).has(name) or leaves(outputs, name))
+      and @tried_inputs.has(name) == ((old @tried_inputs).has(name) or inputs.has(name))
   }
 
+  for name, _ in inputs { @tried_inputs.add(name) }
   @produces.add_all(products(outputs))
 }
 
@@ -338,10 +347,12 @@ fn products(outputs: Contents) -> Set<Text> {
   names
 }
 
-// What a plan takes the task to read: the inputs of its first trace, absent ones too.
+// What a plan takes the task to read: the inputs of its first trace, and of the runs that have
+// left no trace since, absent ones too. A name may be listed twice.
 pub fn History.reads(self) -> List<Text> {
-  latest = @traces.first() else return []
-  latest.inputs.keys()
+  var names = @tried_inputs.keys()
+  if @traces.first() is some(latest) { names.append(latest.inputs.keys()) }
+  names
 }
 
 // What a plan takes the task to write: what it produces, and what its first trace removed.

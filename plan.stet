@@ -54,11 +54,16 @@ spec fn Record.foresees<E>(
   )
 }
 
-// Says that `other` writes something that `task` reads.
-spec fn Record.needs(self, task: Str, other: Str) -> Bool {
-  @traces(task).first() is some(latest) and any name, _ in latest.inputs {
-    @produces(other, name) or (@traces(other).first() is some(theirs) and theirs.outputs.has(name))
-  }
+spec fn Record.reads(self, task: Str, name: Str) -> Bool {
+  @has_tried(task, name) or (@traces(task).first() is some(latest) and latest.inputs.has(name))
+}
+
+spec fn Record.writes(self, task: Str, name: Str) -> Bool {
+  @produces(task, name) or (@traces(task).first() is some(latest) and latest.outputs.has(name))
+}
+
+internal spec fn Record.needs(self, task: Str, other: Str) -> Bool {
+  any name: Text { @reads(task, name) and @writes(other, name) }
 }
 
 // Plans a whole build: the order of the tasks, and what each will do after those before it. It goes
@@ -191,15 +196,8 @@ const no_history = History.new([:no_trace])
 internal fn Record.history(self, task: Str) -> read History { @histories.get(task) else no_history }
 
 fn Record.footprint(self, task: Str) -> Footprint {
-  claim every name: Text {
-    result.reads.has(name) == (@traces(task).first() is some(latest) and latest.inputs.has(name))
-  }
-
-  claim every name: Text {
-    result.writes.has(name)
-      == (@produces(task, name)
-        or (@traces(task).first() is some(latest) and latest.outputs.has(name)))
-  }
+  claim every name: Text { result.reads.has(name) == @reads(task, name) }
+  claim every name: Text { result.writes.has(name) == @writes(task, name) }
 
   known = @history(task)
   Footprint { reads: known.reads(), writes: known.writes() }

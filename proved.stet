@@ -99,6 +99,21 @@ spec fn comes_true(action: Action, decision: Decision) -> Bool {
   }
 }
 
+// A trace leaves no choice in what a restore changes.
+proof fn restores_agree<E>(
+  action: Action,
+  decision: Decision,
+  trace: Trace,
+  look: fn(Str) -> Fingerprint? fails E,
+) {
+  claim if action is :restore(planned)
+      and decision is :restore(changes)
+      and restores(planned, trace, look)
+      and restores(changes, trace, look) {
+    comes_true(action, decision)
+  }
+}
+
 // The harm that rule 11 guards against: a dry run says one thing, and the build does another.
 // `record_then` is the record when the step's turn comes, in which other tasks may have changed.
 fn decide_as_planned<E>(
@@ -208,9 +223,8 @@ fn decide_as_planned<E>(
       restores(planned, record_then.traces(step.task.name)[0], later)
     }
 
-    prove if step.action is :restore(planned) and decision is :restore(changes) {
-      (every change in planned { changes.has(change) })
-        and every change in changes { planned.has(change) }
+    prove if step.action is :restore(_) { comes_true(step.action, decision) } by {
+      restores_agree(step.action, decision, record_then.traces(step.task.name)[0], later)
     }
 
     // Each planned reason is still true, and `decide` leaves out no reason that is.

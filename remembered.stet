@@ -134,7 +134,7 @@ spec fn Record.differs_only_in(self, task: Str, earlier: Record) -> Bool {
 spec fn Record.differs_only_in_traces(self, task: Str, earlier: Record) -> Bool {
   @differs_only_in(task, earlier)
     and identical(@written, earlier.written)
-    and (every name: Text { @produces(task, name) == earlier.produces(task, name) })
+    and @has_names_of(task, earlier)
     and @setback(task) == earlier.setback(task)
     and @why_last_ran(task) == earlier.why_last_ran(task)
 }
@@ -147,15 +147,31 @@ internal spec fn Record.produces(self, task: Str, name: Str) -> Bool {
   @histories.get(task) is some(known) and known.produces.has(name)
 }
 
-// Says that a task produces what a trace left in place, and nothing else.
-spec fn Record.produces_just(self, task: Str, trace: Trace) -> Bool {
-  every name: Text { @produces(task, name) == leaves(trace.outputs, name) }
+// Says that a run of a task read this name and left no trace, since the task last used one.
+internal spec fn Record.has_tried(self, task: Str, name: Str) -> Bool {
+  @histories.get(task) is some(known) and known.tried_inputs.has(name)
 }
 
-// Says that a run's task produces what it did before, and also what the run left in place.
-spec fn Record.adds_products_of(self, run: Run, earlier: Record) -> Bool {
+// Says that a task produces the same names as before, and has tried the same inputs.
+spec fn Record.has_names_of(self, task: Str, earlier: Record) -> Bool {
+  every name: Text {
+    @produces(task, name) == earlier.produces(task, name)
+      and @has_tried(task, name) == earlier.has_tried(task, name)
+  }
+}
+
+// Says that a task produces just what a trace left in place, and has tried no other inputs.
+spec fn Record.goes_by(self, task: Str, trace: Trace) -> Bool {
+  every name: Text {
+    @produces(task, name) == leaves(trace.outputs, name) and not @has_tried(task, name)
+  }
+}
+
+// Says that a run's task also produces what the run left in place, and has also tried its inputs.
+spec fn Record.adds_attempt(self, run: Run, earlier: Record) -> Bool {
   every name: Text {
     @produces(run.task, name) == (earlier.produces(run.task, name) or leaves(run.outputs, name))
+      and @has_tried(run.task, name) == (earlier.has_tried(run.task, name) or run.inputs.has(name))
   }
 }
 
@@ -256,7 +272,7 @@ pub fn Record.decide<E>(
     @traces(task).first() is some(used)
       and is_repeated(used, recipe, look)
       and notes(@written, old @written, used.inputs, used.outputs, Set())
-      and @produces_just(task, used)
+      and @goes_by(task, used)
       and if result is :restore(changes) {
         restores(changes, used, look) and is_restorable(used, recipe, look, has_copy)
       } else {
@@ -318,7 +334,7 @@ fn Record.decision(self, task: Str, take chosen: Choice) -> Decision {
 pub fn Record.start(edit self, task: Str, recipe: Str, reasons: Reasons = [:forced]) -> Run {
   claim @has_traces_of(old self) and @differs_only_in(task, old self)
   claim identical(@written, old @written)
-  claim every name: Text { @produces(task, name) == (old self).produces(task, name) }
+  claim @has_names_of(task, old self)
   claim @setback(task) == :unfinished and @why_last_ran(task) == reasons
   claim result.task == task and result.recipe == recipe and result.reasons == reasons
   claim result.inputs.is_empty() and result.outputs.is_empty() and result.conflicts.is_empty()
@@ -346,9 +362,9 @@ pub fn Record.finish<E>(edit self, take run: Run, look: fn(Str) -> Fingerprint? 
       and trace.recipe == (old run).recipe
       and identical(trace.inputs, (old run).inputs)
       and identical(trace.outputs, (old run).outputs)
-      and @produces_just((old run).task, trace)
+      and @goes_by((old run).task, trace)
   } else {
-    @has_traces_of(old self) and @adds_products_of(old run, old self)
+    @has_traces_of(old self) and @adds_attempt(old run, old self)
   }
 
   claim if succeeds and result is :recorded {
@@ -379,13 +395,18 @@ pub fn Record.finish<E>(edit self, take run: Run, look: fn(Str) -> Fingerprint? 
     @setback((old run).task) is none
   }
 
-  @end(run, :unfinished)
-  changes = runs.changed_midway(run, look)
+  changes = runs.changed_midway(run, look) catch e {
+    @end(run, :unfinished)
+    fail e
+  }
+
   if not changes.is_empty() {
-    @histories[run.task].setback = :inputs_changed(changes)
+    @end(run, :inputs_changed(changes))
     return :discarded(changes)
   }
 
+  @note(run, :unfinished)
+  note_run(edit @written, run)
   trace = Trace { recipe: run.recipe, inputs: run.inputs, outputs: run.outputs }
   @histories[run.task].add(trace, is_forced: run.reasons.has(:forced), limit: @max_traces, look)
   :recorded
@@ -394,22 +415,23 @@ pub fn Record.finish<E>(edit self, take run: Run, look: fn(Str) -> Fingerprint? 
 // Ends a run that failed. The task's earlier traces are still good.
 pub fn Record.abandon(edit self, take run: Run) {
   claim @has_traces_of(old self) and @differs_only_in((old run).task, old self)
-  claim @notes_outputs_of(old run, old self) and @adds_products_of(old run, old self)
+  claim @notes_outputs_of(old run, old self) and @adds_attempt(old run, old self)
   claim @setback((old run).task) == :failed and @why_last_ran((old run).task) == (old run).reasons
 
   @end(run, :failed)
 }
 
-// Notes what a run wrote, which is out there whether or not the run is recorded.
+// Ends a run that leaves no trace. What it wrote is out there all the same, and what it read shows
+// which tasks have to come before its own.
 fn Record.end(edit self, run: Run, take setback: Setback) {
   claim @histories.has(run.task)
     and @has_traces_of(old self)
     and @differs_only_in(run.task, old self)
   claim @setback(run.task) == old setback and @why_last_ran(run.task) == run.reasons
-  claim notes_run(@written, old @written, run) and @adds_products_of(run, old self)
+  claim notes_run(@written, old @written, run) and @adds_attempt(run, old self)
 
   @note(run, setback)
-  @histories[run.task].add_products(run.outputs)
+  @histories[run.task].add_attempt(run.inputs, run.outputs)
   note_run(edit @written, run)
 }
 
@@ -506,7 +528,7 @@ pub fn Record.set_max_traces(edit self, max_traces: TraceLimit) {
   claim @max_traces == max_traces and identical(@written, old @written)
   claim every task: Text {
     identical(@traces(task), within((old self).traces(task), max_traces))
-      and (every name: Text { @produces(task, name) == (old self).produces(task, name) })
+      and @has_names_of(task, old self)
       and @setback(task) == (old self).setback(task)
       and @why_last_ran(task) == (old self).why_last_ran(task)
   }

@@ -606,8 +606,16 @@ test "a record that the first version saved still loads" {
     c1ccaaa103601fdf30da4e41324161413160466661696c656484fa787c79638527da61c0421d60c0182f604a756e
     66696e697368656484fa787c79638527da62c044fac1570f83601fdf30da4e41314161e060c004ef6003
     """
-  expect Record.from_bytes(codec.from_hex(saved.replace("\n", "")) else panic("it's hex"))
-    == busy_record()
+  record = Record.from_bytes(codec.from_hex(saved.replace("\n", "")) else panic("it's hex"))
+  busy = busy_record()
+  expect record.max_traces == busy.max_traces and record.written == busy.written
+  expect record.tasks() == busy.tasks()
+  for task, known in record.histories {
+    same = busy.histories[task]
+    expect known.traces == same.traces and known.produces == same.produces
+    expect known.last_reasons == same.last_reasons and known.setback == same.setback
+    expect known.tried_inputs.is_empty()
+  }
 }
 
 test "a record that was saved before a name could be unchecked still has its reasons" {
