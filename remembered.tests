@@ -202,6 +202,47 @@ test "a forced rerun that leaves no trace drops none" {
   expect record.ask("t", "a=1 b=1 x=good") == :restore([change("x", "bad", "good")])
 }
 
+test "a run that started before a forced one doesn't undo it, even after a restart" {
+  var record = Record.new()
+  var slow = record.run_of("t", "a=1", "", [:no_trace])
+  writes_late = each(false, true)
+  if not writes_late { slow.wrote("x", "bad") }
+  record.ran("t", "a=1", "x=good", [:forced])
+  expect record.pin("t")
+  record = Record.from_bytes(record.to_bytes())
+  if writes_late { slow.wrote("x", "bad") }
+
+  world = if writes_late { "a=1 x=bad" } else { "a=1 x=good" }
+  expect record.finish(take slow, name => look_in(world, name)) != :recorded
+  expect record.traces("t") == [Trace { ..trace_of("r", "a=1", "x=good"), is_pinned: true }]
+  expect record.why_last_ran("t") is some([:forced])
+  expect record.ask("t", world)
+    == if writes_late { :restore([change("x", "good", "bad")]) } else { :skip }
+}
+
+test "of two forced runs, the one that started last has the last word, unless it fails" {
+  var record = Record.new()
+  first = record.run_of("t", "a=1", "x=1")
+  second = record.run_of("t", "a=1", "x=2")
+  order = each("in turn", "reversed", "failed")
+  match order {
+    "in turn" => {
+      expect record.finish(take first, _ => "1") == :recorded
+      expect record.finish(take second, _ => "1") == :recorded
+    }
+    "reversed" => {
+      expect record.finish(take second, _ => "1") == :recorded
+      expect record.finish(take first, _ => "1") != :recorded
+    }
+    else => {
+      record.abandon(take second)
+      expect record.finish(take first, _ => "1") == :recorded
+    }
+  }
+
+  expect record.traces("t") == [trace_of("r", "a=1", if order == "failed" { "x=1" } else { "x=2" })]
+}
+
 test "a preview changes nothing" {
   var record = Record.new()
   record.ran("t", "a=1", "")
