@@ -6,7 +6,7 @@ import ./choice {
 }
 import ./outlook { is_clear, is_foreseen, sight, will_apply, will_be_restorable, will_restore }
 import ./remembered {
-  Action, Decision, Leftovers, Outcome, Plan, Record, RepeatedTask, Run, Step, Task,
+  Action, Decision, Leftovers, Outcome, Plan, Reasons, Record, RepeatedTask, Run, Step, Task,
 }
 import ./trace { Change, Contents, Fingerprint, Trace, is_same_run }
 
@@ -467,6 +467,30 @@ pub fn force(
   }
 
   finish_in(world, edit record, take run)
+}
+
+// The harm that rule 18 guards against: a run is still open when its task is forced, and brings the
+// bad result back once that's recorded. This returns the traces that the forced run left, if it
+// was.
+pub fn finish_after_forcing(
+  world: World,
+  later: World,
+  edit record: Record,
+  task: Str,
+  slow_recipe: Str,
+  slow_reasons: Reasons,
+  slow_reports: [Report],
+  recipe: Str,
+  reports: [Report],
+) -> List<Trace>? {
+  claim if succeeds and result is some(left) { identical(record.traces(task), left) }
+
+  var run = record.start(task, slow_recipe, slow_reasons)
+  for report in slow_reports { pass_on(report, edit run) }
+  if force(world, edit record, task, recipe, reports) is not :recorded { return none }
+  left = copy record.traces(task)
+  _ = finish_in(later, edit record, take run) catch _ {}
+  left
 }
 
 // Says that a trace could be of the inputs that a run met, for all that can be seen once it has

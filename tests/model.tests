@@ -115,7 +115,7 @@ fn has_copy(copies: Set<(Text, Text)>, trouble: Trouble, name: Str, fingerprint:
   copies.has((name, fingerprint))
 }
 
-type OpenRun { reasons: List<Reason>, job: Job, run: Run }
+type OpenRun { reasons: List<Reason>, job: Job, run: Run, is_overtaken: Bool = false }
 
 type Project {
   record: Record,
@@ -337,7 +337,7 @@ fn Project.run(edit self, task: Task, recipe: Recipe, reasons: List<Reason>, mis
   }
 
   if mishap is :crash { return @restart() }
-  if mishap is :failure { @abandon(take open) } else { @finish(take open) }
+  if mishap is :failure { @abandon(take open) } else { @finish(take open, earlier: @open.size) }
 }
 
 // Lets an open run do one more thing, or finishes it if it's done.
@@ -346,7 +346,7 @@ fn Project.resume(edit self, slot: Slot) {
   var open = @open.remove(slot)
   if @advance(edit open) { return @open.insert(slot, take open) }
   if @open.any(other => other.job.task == open.job.task) { @answers.increment("overlapped") }
-  @finish(take open)
+  @finish(take open, earlier: slot)
 }
 
 fn Project.advance(edit self, edit open: OpenRun) -> Bool {
@@ -362,15 +362,23 @@ fn Project.advance(edit self, edit open: OpenRun) -> Bool {
 }
 
 fn Project.abandon(edit self, take open: OpenRun) {
-  OpenRun { reasons, job, run } = take open
+  OpenRun { reasons, job, run, is_overtaken } = take open
   @record.abandon(take run)
-  @last_reasons[job.task] = reasons
   @note_writes(past_of(job), job.reports)
+  if is_overtaken { return }
+  @last_reasons[job.task] = reasons
   @setbacks[job.task] = :last_run(:failed)
 }
 
-fn Project.finish(edit self, take open: OpenRun) {
-  OpenRun { reasons, job, run } = take open
+// The open runs are in the order in which they started, and `earlier` of them came before this one.
+fn Project.finish(edit self, take open: OpenRun, earlier: Size) {
+  OpenRun { reasons, job, run, is_overtaken } = take open
+  if is_overtaken {
+    expect @record.finish(take run, name => look(@files, @trouble, name)) != :recorded
+    @answers.increment("overtaken")
+    return @note_writes(past_of(job), job.reports)
+  }
+
   @last_reasons[job.task] = reasons
   past = past_of(job)
   contradicted = contradictions(job.reports)
@@ -389,6 +397,9 @@ fn Project.finish(edit self, take open: OpenRun) {
     expect outcome == :recorded
     is_pinned = reasons.has(:forced) and @note_force(past)
     @note_use(Past { ..past, is_pinned })
+    for edit other in @open[..earlier] {
+      if reasons.has(:forced) and other.job.task == job.task { other.is_overtaken = true }
+    }
   } else {
     expect outcome == :discarded(changed)
     @answers.increment(if contradicted.is_empty() { "discarded" } else { "contradicted" })
@@ -441,6 +452,9 @@ fn Project.forget(edit self, task: Task) {
   @setbacks.swap_remove(task)
   @last_reasons.swap_remove(task)
   @products.swap_remove(task)
+  for edit open in @open {
+    if open.job.task == task { open.is_overtaken = false }
+  }
 }
 
 fn Project.set_limit(edit self, limit: Limit) {
@@ -576,7 +590,7 @@ test "it still agrees while several runs take turns" {
     })
   }
 
-  project.expect_many(["skip", "restore", "discarded", "contradicted", "overlapped"])
+  project.expect_many(["skip", "restore", "discarded", "contradicted", "overlapped", "overtaken"])
 }
 
 test "it still agrees when its caller trims it, and often can't answer it" {
