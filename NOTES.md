@@ -1,7 +1,7 @@
 # Notes
 
 ## Open questions about the spec
-None.
+- **Should abandoning an overtaken run count as its task's last run?** The ticket says that such a run leaves the latest reasons and the last run's ending as they were, but only mentions finishing it. We leave them for `abandon` too. The alternative would say "its last run failed" of a task whose forced run went well.
 
 ## Rules that must always hold
 1. A task is skipped only when its recipe, inputs and outputs all match one recorded trace, and then it always is.
@@ -21,18 +21,21 @@ None.
 15. Pinning by itself changes no decision, plan or list of leftovers.
 16. If I never pin, every answer is as it would be if there were no pins.
 17. Removing the `untouched` leftovers never loses work that a run moved from a person's file, unless a task has produced that name since.
+18. Once a forced run is recorded, no run of that task that started before it ever makes a trace, unless I forget the task first.
 
 ## Other rules that a user would notice
 - A skip by any trace is preferred to a restore. Among equals, the trace that was used most recently wins.
 - A rerun's reasons are every difference in recipe and inputs from the trace that was used most recently, then the outputs that stopped a restore in the most recent trace that applies, and then how the last run ended if it left no trace. That ending is no longer mentioned once the task is skipped, restored or recorded.
 - A name that couldn't be checked is a reason once only, in its first place among those inputs and outputs. `look`'s failure isn't kept, and the name is tried again at the next call.
-- If runs of one task overlap, its "last run" is the one that started or ended most recently.
+- If runs of one task overlap, its "last run" is the one that started or ended most recently. The end of an overtaken run doesn't count.
 - Only the reasons for a task's latest run are kept, just as `start` was given them.
 - The caller keeps the content for restores. A task is rerun if a copy that it needs is gone.
 - A restore overwrites an output that a person has edited, as a rerun would.
 - A new trace replaces an older one with the same recipe and inputs. A failed, discarded or unfinished run leaves the older traces usable, even if it was forced.
 - A run is forced if `:forced` is among the reasons that it was started for. The traces that it drops don't count toward the limit.
-- A run that started before a forced one, and is recorded after it, makes a newer trace like any other.
+- Once a forced run is recorded, each run of its task that started before it started is *overtaken*, whatever its recipe, and even if it was forced too. `finish` says so without looking at anything. What it read and wrote counts as a discarded run's does.
+- Forgetting a task frees the runs that were overtaken, until another forced run is recorded.
+- The order in which runs started is exported with the record. So a record that was exported before a run started can't tell where that run comes.
 - A run that changes its own input is discarded, even if that's its lock file, and even if it changes it back. So a formatter reruns until it has nothing to change.
 - What a run reads after writing it isn't an input. If it reads back differently, the run is discarded.
 - An output that changes between `wrote` and `finish` doesn't spoil the run. The next decision sees the difference.

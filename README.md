@@ -197,10 +197,10 @@ fn main() {
 - A pinned trace stays until you `unpin` or `forget` its task. A run with the same recipe and inputs replaces it, and takes over its pin.
 - **Forcing a task still gets rid of a bad result, even a pinned one.** A forced run replaces each pinned trace whose recipe and inputs still matched, and takes over its pin. To find out, `finish` may look at that trace's other inputs. One that it can't check, or that the run wrote, is taken to have matched.
 - A pin gives no preference. Deciding, planning and leftovers treat the trace like any other, so its outputs can still be left over.
-- Pins are exported with the record, and older records load with none. Versions from before pins can't load this one's records.
+- Pins are exported with the record, and older records load with none.
 
 ## Calls
-`look(name)` is your function that returns a name's present fingerprint, or none if it's absent. If it can't tell, it should fail. In `decide`, `preview` and `plan`, that name then matches nothing, not even absence, and a reason says that it couldn't be checked. `leftovers` lists it as `unchecked`, and `finish` passes the failure on if the run read that name. `has_copy(name, fingerprint)` says whether you could put that output back. If you keep no copies, return false. Its failure is passed on.
+`look(name)` is your function that returns a name's present fingerprint, or none if it's absent. If it can't tell, it should fail. In `decide`, `preview` and `plan`, that name then matches nothing, not even absence, and a reason says that it couldn't be checked. `leftovers` lists it as `unchecked`, and `finish` passes the failure on if the run read that name, and wasn't overtaken. `has_copy(name, fingerprint)` says whether you could put that output back. If you keep no copies, return false. Its failure is passed on.
 
 | Call | What it does |
 |-|-|
@@ -211,14 +211,14 @@ fn main() {
 | `start(task, recipe, reasons)` | Returns a `Run`. Leave out the reasons to force one, which gets rid of a bad output once it's recorded. Several may be open at once. |
 | `run.read(name, fingerprint)` | Reports an input, with none if it was absent. |
 | `run.wrote(name, fingerprint)` | Reports an output, with none if the task removed it. |
-| `finish(take run, look)` | Looks at the inputs again, and returns `:recorded` or `:discarded(changes)`. |
+| `finish(take run, look)` | Looks at the inputs again, and returns `:recorded` or `:discarded(changes)`. But it returns `:overtaken` if a forced run of the task started later, and has been recorded. |
 | `abandon(take run)` | Ends a run that failed. |
 | `leftovers(tasks, look)` | Lists the outputs that none of `tasks` produces, in sorted lists: `untouched` ones are safe to remove, `still_read` ones are unchanged but one of `tasks` reads them, `edited` ones were changed, and `look` failed on the `unchecked` ones. Pass every task that exists, after the runs have ended. |
 | `disown(name)` | Stops listing a leftover that you've removed, or that's meant to stay. |
 | `pin(task)` | Pins the trace that the task used most recently. If it has none, this returns false and changes nothing. |
 | `unpin(task)` | Takes off all the task's pins. If it's then over the limit, its least recently used traces go at once. |
 | `pinned_traces(task)` | Lists its pinned traces, most recently used first. They're in `traces(task)` too, with `is_pinned` set. |
-| `to_bytes()`, `Record.from_bytes(saved)` | Exports and loads the record. Loading fails with `:damaged` or `:incompatible`. |
+| `to_bytes()`, `Record.from_bytes(saved)` | Exports and loads the record. Loading fails with `:damaged` or `:incompatible`. Earlier versions' records load, but those versions can't load this one's. |
 | `why_last_ran(task)`, `explain(reasons)` | Give the reasons for a task's latest run, and put reasons in words. |
 | `tasks()`, `traces(task)`, `forget(task)`, `set_max_traces(n)` | Show and trim what's remembered. |
 
@@ -232,6 +232,7 @@ fn main() {
 - Spell each name one way, since `./a` and `a` are different names, and decide a task after those whose outputs it reads, as in a plan.
 - `disown` each leftover that you remove. Otherwise a file that someone puts there before your next call of `leftovers` is taken for it.
 - To have a task done again, force it, by calling `start` with no reasons. Don't `forget` it, since that makes its outputs leftovers until it has run.
+- Decide a task again after one of its runs is overtaken, since that run may have written over the forced run's outputs.
 - Save the record even if every task was skipped, since a skip can change which outputs are left over. Save it after a failure as well, since that can change the next plan's order. To have a killed run explained as unfinished, save it after `start` too.
 
 ## What's proved
@@ -251,10 +252,11 @@ Once a task's step is to run or wait, each name that it's known to write is *uns
 - `plan` is refused just when a task is repeated, and otherwise only fails if `has_copy` can. It can't change the record, which it's only given to read.
 
 **Recording**
-- A run is recorded exactly when each input stays as it was first read, both in the run's later reports and at `finish`, and what it wrote reads back as it was written. So a run that changes its own input isn't recorded. One whose reports all agree with what's there is recorded, and its task is then skipped.
+- A run is recorded exactly when it isn't overtaken, each input stays as it was first read, both in the run's later reports and at `finish`, and what it wrote reads back as it was written. So a run that changes its own input isn't recorded. One that runs alone, and whose reports all agree with what's there, is recorded, and its task is then skipped.
 - Only `finish` makes a trace, which holds the run's recipe, inputs and outputs. Deciding, running or forgetting one task never changes another's traces.
 - A trace is dropped only when a run with the same recipe and inputs replaces it, when it's the least recently used of the unpinned ones and over the limit, when its task is forgotten, or by a forced run.
-- A forced run that's recorded leaves no older trace of its task whose recipe and inputs match at `finish`, pinned or not. But a run that's still open can record the bad result again. A forced run that isn't recorded drops nothing.
+- A forced run that's recorded leaves no older trace of its task whose recipe and inputs match at `finish`, pinned or not. A forced run that isn't recorded drops nothing.
+- Once a forced run is recorded, each run of its task that started before it is overtaken, until you forget the task. However such a run ends, it leaves the task's traces, pins, latest reasons and last run's ending as they were, and what it read and wrote counts as a discarded run's does.
 - A forced run may drop traces that don't match, too. Of those with its recipe, it spares just two kinds: one that disagrees with it about an input that both have, and a pinned one with an input that `finish` finds to be different, and that the run didn't write.
 
 **Pins**
@@ -276,7 +278,7 @@ Once a task's step is to run or wait, each name that it's known to write is *uns
 - A record that's exported and loaded is the same as the original, with its pins, and everything in the same order.
 - Nothing loads unless it has the header, and the right CRC-32 of all that follows.
 
-**Where the proofs stop.** They suppose that `look` and `has_copy` change nothing, and give each question one answer, or fail, throughout a call. They take your reports as true, and suppose that you carry out each restore. They go by names. So a file that someone deletes and makes again between two calls is taken for the same one, and a leftover that a task only reads through a link or in a folder's listing can be `untouched`. They're about calls that return, so they don't rule out a panic or running out of memory. A loaded record is trusted to be one that the package exported, since a checksum doesn't stop forgery.
+**Where the proofs stop.** They suppose that `look` and `has_copy` change nothing, and give each question one answer, or fail, throughout a call. They take your reports as true, and suppose that you carry out each restore. They go by names. So a file that someone deletes and makes again between two calls is taken for the same one, and a leftover that a task only reads through a link or in a folder's listing can be `untouched`. They're about calls that return, so they don't rule out a panic or running out of memory. A loaded record is trusted to be one that the package exported, since a checksum doesn't stop forgery. A run is taken to end on the record that started it, or on one that was exported from that since.
 
 ## What's only tested
 tests/model.tests compares the package with a plain model, through edits, failures, restarts, pins, overlapping runs and every call above but `plan`. Its tasks remove, share and rewrite files, and its `look` and `has_copy` sometimes fail. tests/plan_model.tests does the same for the plans of random projects, and then carries each one out. They and the example tests are all that check these:

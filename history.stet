@@ -17,6 +17,8 @@ pub type History {
   pub last_reasons: Reasons,
   // It's none again once the task has been skipped, restored or recorded.
   pub setback: Setback?,
+  // The number of the latest forced run that was recorded, or 0 if there was none.
+  pub last_forced: Int = 0,
 }
   claim if @traces.size > 0 {
     every name, output in @traces[0].outputs { output is none or @produces.has(name) }
@@ -267,6 +269,7 @@ pub spec fn History.is_trimmed(self, earlier: History, limit: Int) -> Bool {
     and identical(@tried_inputs, earlier.tried_inputs)
     and identical(@setback, earlier.setback)
     and identical(@last_reasons, earlier.last_reasons)
+    and @last_forced == earlier.last_forced
 }
 
 // Drops the least recently used of the unpinned traces, until there are no more than `limit`.

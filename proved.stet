@@ -430,6 +430,7 @@ pub fn run_undisturbed(
   var run = record.start(task, recipe)
   for report in reports {
     invariant run.task == task and run.recipe == recipe and run.conflicts.is_empty()
+    invariant not record.has_overtaken(run)
     invariant every name, found in run.inputs { found == world.present.get(name) }
     invariant every name, written in run.outputs { written == world.present.get(name) }
 

@@ -37,13 +37,16 @@ pub type TraceLimit = history.TraceLimit
 // none.
 pub type Decision = skip | restore(List<Change>) | run(Reasons)
 
-// A run is discarded if its inputs changed midway.
-pub type Outcome = recorded | discarded(List<Change>)
+// A run is overtaken if a forced run of its task started later, and has been recorded. Otherwise
+// it's discarded if its inputs changed midway.
+pub type Outcome = recorded | discarded(List<Change>) | overtaken
 
 pub type Record {
   pub readonly max_traces: TraceLimit,
   histories: Map<Text, History>,
   written: Written,
+  // The number of the latest run to start. It's for all tasks, since a run may outlast `forget`.
+  last_started: Int = 0,
 }
   claim every _, known in @histories { unpinned_count(known.traces) <= @max_traces }
 
@@ -73,6 +76,14 @@ pub type Record {
     every name: Text {
       if @has_output(name) { (old self).has_output(name) }
     }
+  }
+
+  // Runs are numbered in the order in which they start, whatever calls come between them.
+  claim every pub method except [start] { @last_started == old @last_started }
+
+  // Only `finish` overtakes a run, and only `forget` takes that back.
+  claim every pub method except [finish, forget] {
+    every task: Text { @last_forced(task) == (old self).last_forced(task) }
   }
 
 pub Record is Equal
@@ -135,8 +146,11 @@ spec fn Record.differs_only_in_traces(self, task: Str, earlier: Record) -> Bool 
   @differs_only_in(task, earlier)
     and identical(@written, earlier.written)
     and @has_names_of(task, earlier)
-    and @setback(task) == earlier.setback(task)
-    and @why_last_ran(task) == earlier.why_last_ran(task)
+    and @has_last_run_of(task, earlier)
+}
+
+spec fn Record.has_last_run_of(self, task: Str, earlier: Record) -> Bool {
+  @setback(task) == earlier.setback(task) and @why_last_ran(task) == earlier.why_last_ran(task)
 }
 
 internal spec fn Record.has_history_of(self, task: Str, other: Record) -> Bool {
@@ -249,6 +263,10 @@ spec fn Record.setback(self, task: Str) -> Setback? {
   known.setback
 }
 
+fn Record.last_forced(self, task: Str) -> Int { @history(task).last_forced }
+
+internal fn Record.has_overtaken(self, run: Run) -> Bool { run.number <= @last_forced(run.task) }
+
 // Decides what to do about a task, and notes which trace a skip or a restore uses. `recipe` is the
 // fingerprint of how the task is done, such as its command, options and tool's version.
 // `has_copy(name, fingerprint)` says whether the caller could put that output back, and its failure
@@ -341,8 +359,12 @@ pub fn Record.start(edit self, task: Str, recipe: Str, reasons: Reasons = [:forc
   claim result.disturbed.is_empty()
     and result.intrusions.is_empty()
     and result.overwritten.is_empty()
+  claim result.number == @last_started and result.number > old @last_started
+  claim not @has_overtaken(result)
 
-  run = runs.new_run(task, recipe, reasons)
+  // A forced run may have started after this record was exported, and been finished on it anyway.
+  @last_started = max(@last_started, @last_forced(task)) + 1
+  run = runs.new_run(task, recipe, reasons, @last_started)
   @note(run, :unfinished)
   run
 }
@@ -351,9 +373,20 @@ pub fn Record.start(edit self, task: Str, recipe: Str, reasons: Reasons = [:forc
 // changed. If `look` fails, the run stays unfinished. Recording a forced run drops each older trace
 // of its recipe, unless the two found different things under a name that both read. It also spares
 // a pinned trace if `look` shows that one of its other inputs is different now.
+// Any run of the task that started before it is then overtaken, and nothing is looked at for that.
 pub fn Record.finish<E>(edit self, take run: Run, look: fn(Str) -> Fingerprint? fails E) -> Outcome
     fails E {
-  claim if succeeds {
+  spec is_overtaken = (old self).has_overtaken(old run)
+
+  claim is_overtaken == (succeeds and result is :overtaken)
+  claim @last_forced((old run).task)
+    == if succeeds and result is :recorded and (old run).reasons.has(:forced) {
+      (old run).number
+    } else {
+      (old self).last_forced((old run).task)
+    }
+
+  claim if succeeds and not is_overtaken {
     (result is :recorded) == ((old run).conflicts.is_empty() and finds_all(look, (old run).inputs))
   }
 
@@ -386,13 +419,20 @@ pub fn Record.finish<E>(edit self, take run: Run, look: fn(Str) -> Fingerprint? 
     }
   }
 
-  claim @why_last_ran((old run).task) == (old run).reasons
-  claim if fails {
+  claim is_overtaken or @why_last_ran((old run).task) == (old run).reasons
+  claim if is_overtaken {
+    @has_last_run_of((old run).task, old self)
+  } else if fails {
     @setback((old run).task) == :unfinished
   } else if result is :discarded(changes) {
     @setback((old run).task) == :inputs_changed(changes)
   } else {
     @setback((old run).task) is none
+  }
+
+  if @has_overtaken(run) {
+    @note_attempt(run)
+    return :overtaken
   }
 
   changes = runs.changed_midway(run, look) catch e {
@@ -408,7 +448,10 @@ pub fn Record.finish<E>(edit self, take run: Run, look: fn(Str) -> Fingerprint? 
   @note(run, :unfinished)
   note_run(edit @written, run)
   trace = Trace { recipe: run.recipe, inputs: run.inputs, outputs: run.outputs }
-  @histories[run.task].add(trace, is_forced: run.reasons.has(:forced), limit: @max_traces, look)
+  is_forced = run.reasons.has(:forced)
+  edit known = @histories[run.task]
+  known.add(trace, is_forced, limit: @max_traces, look)
+  if is_forced { known.last_forced = run.number }
   :recorded
 }
 
@@ -416,21 +459,29 @@ pub fn Record.finish<E>(edit self, take run: Run, look: fn(Str) -> Fingerprint? 
 pub fn Record.abandon(edit self, take run: Run) {
   claim @has_traces_of(old self) and @differs_only_in((old run).task, old self)
   claim @notes_outputs_of(old run, old self) and @adds_attempt(old run, old self)
-  claim @setback((old run).task) == :failed and @why_last_ran((old run).task) == (old run).reasons
+  claim if (old self).has_overtaken(old run) {
+    @has_last_run_of((old run).task, old self)
+  } else {
+    @setback((old run).task) == :failed and @why_last_ran((old run).task) == (old run).reasons
+  }
 
-  @end(run, :failed)
+  if @has_overtaken(run) { @note_attempt(run) } else { @end(run, :failed) }
 }
 
-// Ends a run that leaves no trace. What it wrote is out there all the same, and what it read shows
-// which tasks have to come before its own.
+// Ends a run that leaves no trace, and that counts as its task's last.
 fn Record.end(edit self, run: Run, take setback: Setback) {
-  claim @histories.has(run.task)
-    and @has_traces_of(old self)
-    and @differs_only_in(run.task, old self)
-  claim @setback(run.task) == old setback and @why_last_ran(run.task) == run.reasons
+  @note(run, setback)
+  @note_attempt(run)
+}
+
+// Notes what a run did, though it leaves no trace. What it wrote is out there all the same, and
+// what it read shows which tasks have to come before its own.
+fn Record.note_attempt(edit self, run: Run) {
+  claim @has_traces_of(old self) and @differs_only_in(run.task, old self)
+  claim @has_last_run_of(run.task, old self)
+  claim @last_forced(run.task) == (old self).last_forced(run.task)
   claim notes_run(@written, old @written, run) and @adds_attempt(run, old self)
 
-  @note(run, setback)
   @histories[run.task].add_attempt(run.inputs, run.outputs)
   note_run(edit @written, run)
 }
@@ -529,8 +580,7 @@ pub fn Record.set_max_traces(edit self, max_traces: TraceLimit) {
   claim every task: Text {
     identical(@traces(task), within((old self).traces(task), max_traces))
       and @has_names_of(task, old self)
-      and @setback(task) == (old self).setback(task)
-      and @why_last_ran(task) == (old self).why_last_ran(task)
+      and @has_last_run_of(task, old self)
   }
 
   for _, edit known in @histories {

@@ -213,7 +213,7 @@ test "a run that started before a forced one doesn't undo it, even after a resta
   if writes_late { slow.wrote("x", "bad") }
 
   world = if writes_late { "a=1 x=bad" } else { "a=1 x=good" }
-  expect record.finish(take slow, name => look_in(world, name)) != :recorded
+  expect record.finish(take slow, name => look_in(world, name)) == :overtaken
   expect record.traces("t") == [Trace { ..trace_of("r", "a=1", "x=good"), is_pinned: true }]
   expect record.why_last_ran("t") is some([:forced])
   expect record.ask("t", world)
@@ -232,7 +232,7 @@ test "of two forced runs, the one that started last has the last word, unless it
     }
     "reversed" => {
       expect record.finish(take second, _ => "1") == :recorded
-      expect record.finish(take first, _ => "1") != :recorded
+      expect record.finish(take first, _ => "1") == :overtaken
     }
     else => {
       record.abandon(take second)
@@ -241,6 +241,47 @@ test "of two forced runs, the one that started last has the last word, unless it
   }
 
   expect record.traces("t") == [trace_of("r", "a=1", if order == "failed" { "x=1" } else { "x=2" })]
+}
+
+test "an overtaken run isn't its task's last, but what it read and wrote counts" {
+  var record = Record.new()
+  record.ran("gen", "", "g=1")
+  var slow = record.start("t", each("r", "another recipe"), [:no_trace])
+  slow.read("g", "1")
+  slow.wrote("half", "H")
+  record.ran("t", "a=1", "", [:forced])
+  _ = record.start("t", "r", [:recipe_changed])
+  match each("g=1", "g=2", "g=?", "failed") {
+    "failed" => record.abandon(take slow)
+    world => expect record.finish(take slow, name => look_in(world, name)) == :overtaken
+  }
+
+  expect record.why_last_ran("t") is some([:recipe_changed])
+  expect explain(record.why_run("t", "a=2")) == "input a changed; its last run didn't finish"
+  expect record.left(["t"], "g=1 half=H") == "g" and record.left([], "half=H") == "half"
+  plan =
+    record.plan(["t", "gen"].map(name => Task { name, recipe: "r" }), _ => none, (_, _) => true)
+  expect plan.steps.map(step => step.task.name) == ["gen", "t"]
+}
+
+test "forgetting a task only frees the runs that had been overtaken by then" {
+  var record = Record.new()
+  freed = record.run_of("t", "", "x=1", [:no_trace])
+  slow = record.run_of("t", "", "x=2", [:no_trace])
+  record.ran("t", "", "x=3", [:forced])
+  record.forget("t")
+  expect record.finish(take freed, _ => none) == :recorded
+  record.ran("t", "", "x=4", [:forced])
+  expect record.finish(take slow, _ => none) == :overtaken
+}
+
+test "a forced run that's finished on an older export overtakes no later run" {
+  var record = Record.new()
+  saved = record.to_bytes()
+  forced = record.start("t", "r")
+  record = Record.from_bytes(saved)
+  expect record.finish(take forced, _ => none) == :recorded
+  record.ran("t", "a=1", "x=1")
 }
 
 test "a preview changes nothing" {
@@ -263,7 +304,7 @@ test "the reasons for the latest run outlast later skips" {
 test "runs that overlap are each judged by their own reads" {
   var record = Record.new()
   early = record.run_of("t", "a=1", "out=X")
-  late = record.run_of("t", "a=2", "out=Y")
+  late = record.run_of("t", "a=2", "out=Y", [:no_trace])
   other = record.run_of("u", "b=1", "")
   expect record.finish(take late, name => look_in("a=2 b=1", name)) == :recorded
   expect record.finish(take early, name => look_in("a=2 b=1", name)) is :discarded(_)
@@ -655,7 +696,7 @@ test "a record that the first version saved still loads" {
     same = busy.histories[task]
     expect known.traces == same.traces and known.produces == same.produces
     expect known.last_reasons == same.last_reasons and known.setback == same.setback
-    expect known.tried_inputs.is_empty()
+    expect known.tried_inputs.is_empty() and known.last_forced == 0
   }
 }
 

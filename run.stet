@@ -8,6 +8,8 @@ pub unique type Run {
   pub readonly task: Text,
   pub readonly recipe: Fingerprint,
   pub readonly reasons: Reasons,
+  // A run that starts later has a higher number.
+  internal readonly number: Int,
   pub readonly inputs: Contents,
   pub readonly outputs: Contents,
   // The first report for each name that contradicted an earlier one.
@@ -21,7 +23,8 @@ pub unique type Run {
 }
 
 // This isn't Run.new, so that the package's users can only get a run from a record.
-pub fn new_run(task: Str, recipe: Str, take reasons: Reasons) -> Run {
+pub fn new_run(task: Str, recipe: Str, take reasons: Reasons, number: Int) -> Run {
+  claim result.number == number
   claim result.task == task and result.recipe == recipe and result.reasons == old reasons
   claim result.inputs.is_empty() and result.outputs.is_empty() and result.conflicts.is_empty()
   claim result.disturbed.is_empty()
@@ -32,6 +35,7 @@ pub fn new_run(task: Str, recipe: Str, take reasons: Reasons) -> Run {
     task,
     recipe,
     reasons,
+    number,
     inputs: Map(),
     outputs: Map(),
     conflicts: Map(),
@@ -58,6 +62,7 @@ spec fn Run.extends(self, earlier: Run) -> Bool {
   @task == earlier.task
     and @recipe == earlier.recipe
     and @reasons == earlier.reasons
+    and @number == earlier.number
     and (every name, found in earlier.inputs { @inputs.has(name) and @inputs[name] == found })
     and (earlier.conflicts.is_empty() or not @conflicts.is_empty())
 }

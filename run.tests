@@ -1,7 +1,7 @@
 import ./helpers { change, contents, look_in }
 
 fn run_that_read(inputs: Str) -> Run {
-  var run = new_run("task", "r", [:forced])
+  var run = new_run("task", "r", [:forced], number: 1)
   for name, found in contents(inputs) { run.read(name, found) }
   run
 }

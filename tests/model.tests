@@ -374,7 +374,7 @@ fn Project.abandon(edit self, take open: OpenRun) {
 fn Project.finish(edit self, take open: OpenRun, earlier: Size) {
   OpenRun { reasons, job, run, is_overtaken } = take open
   if is_overtaken {
-    expect @record.finish(take run, name => look(@files, @trouble, name)) != :recorded
+    expect @record.finish(take run, name => look(@files, @trouble, name)) == :overtaken
     @answers.increment("overtaken")
     return @note_writes(past_of(job), job.reports)
   }
