@@ -126,6 +126,38 @@ test "it starts over if its record is damaged" {
   expect printed().starts_with("starting over, because the record of task results is damaged\n")
 }
 
+fn mode_of(path: Path) -> Int {
+  (file_details.metadata(path, follow: true) else panic("it should be there")).mode & 0o777
+}
+
+test "what it saves is private, but outputs have their usual modes" {
+  if each(true, false) { io.make_folders("site/.remembered") }
+  built_once()
+  expect mode_of("site/a.loud") == 0o644
+  io.remove("site/a.loud")
+  expect printed() == "a.txt: restored\n"
+  expect mode_of("site/a.loud") == 0o644
+
+  for name in ["a.txt", "a.loud"] { file_details.chmod("site/{name}", 0o600) }
+  for content in ["secret", "hello"] {
+    io.save("site/a.txt", content)
+    _ = printed()
+    expect mode_of("site/a.loud") == 0o600
+  }
+
+  expect io.list_names("site/.remembered").map(name => mode_of("site/.remembered/{name}"))
+    == [0o600, 0o600, 0o600]
+  expect mode_of("site/.remembered") == 0o700
+}
+
+test "a record that others could read is private once it's saved, even after a failure" {
+  built_once()
+  file_details.chmod("site/.remembered/record", 0o644)
+  io.make_folders("site/header")
+  expect printed() fails io.Error { .. }
+  expect mode_of("site/.remembered/record") == 0o600
+}
+
 type Name = a | b
 type Content = p | q
 type Meddling = leave | delete | save(Content) | make_folder
