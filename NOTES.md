@@ -74,3 +74,7 @@
   3. Wait, if a trace that isn't ruled out has an unsettled input or output. It's for every earlier task that made any such name unsettled, even if another had already, once each and in the plan's order. So a plan may take over a second if thousands of tasks write one name.
   4. Restore or run, as `decide` would say, except that an unsettled input is never given as changed or as uncheckable.
 - A whole plan looks at each name once at most, even if that fails. It only asks for a copy in case 4, and passes on a failure to answer.
+
+### The demo
+- It saves its record and its copies at mode 600. It also sets .remembered to 700 if it may, since a copy's name is its hash.
+- An output that's there keeps its mode, and a new one gets 666 less the present umask, whether it's written or restored.

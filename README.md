@@ -60,6 +60,8 @@ fn main() {
     tmp/demo tmp/site      # a.txt: running, because no run of it is recorded
     tmp/demo tmp/site      # a.txt: skipped
 
+It keeps its record and its copies in the site's .remembered, where no other user can read them.
+
 ## Planning a whole build
 `plan` puts your tasks in order, each after those that write what it reads, and says what each will do once the earlier steps are done. A task **waits** if that depends on what an earlier one will write. To follow a plan, decide each task when its turn comes, whatever its step says, since only `decide` notes a skip or a restore.
 

@@ -1,7 +1,8 @@
 // A small generator that uses the package. For each NAME.txt in a folder, it writes NAME.loud in
 // capitals, below the text of the file named header, if there is one. It keeps its record, and a
-// copy of each output, in the folder's .remembered.
+// copy of each output, in the folder's .remembered, where no other user can read them.
 import codec
+import file_details
 import io
 import printf
 import remembered { Change, Fingerprint, Record, Run, explain }
@@ -43,13 +44,15 @@ fn shout(edit run: Run, folder: Path, source: Str) {
   fingerprint = fingerprint_of(content)
   io.save("{folder}/{output}", content)
   run.wrote(output, fingerprint)
-  io.save(copy_path(folder, fingerprint), content)
+  io.save_private(copy_path(folder, fingerprint), content)
 }
 
 fn put_back(folder: Path, change: Change) {
   path: Path = "{folder}/{change.name}"
   fingerprint = change.recorded else return io.remove(path)
-  io.copy_file(copy_path(folder, fingerprint), path)
+
+  // `io.copy_file` would give a new output the copy's private mode.
+  io.save(path, io.read(copy_path(folder, fingerprint)))
 }
 
 // A copy that has been damaged is no copy.
@@ -108,18 +111,28 @@ fn load(state: Path) -> Record {
   }
 }
 
+// A copy is named by its hash, which would let others test a guess at what it holds. If the
+// folder's mode isn't ours to change, the files in it are still private.
+fn hide_names(state: Path) {
+  file_details.set_metadata(io.Folder.open_to_edit(state), mode: 0o700) catch io.Error {
+    reason: :denied | :unsupported,
+    ..,
+  } {}
+}
+
 fn update(folder: Path) {
   state: Path = "{folder}/.remembered"
   io.make_folders(state)
   var record = load(state)
+  hide_names(state)
 
   // The record is saved after a failure too, so that the next build can explain it.
   build_all(edit record, folder) catch e {
-    io.save("{state}/record", record.to_bytes())
+    io.save_private("{state}/record", record.to_bytes())
     fail e
   }
 
-  io.save("{state}/record", record.to_bytes())
+  io.save_private("{state}/record", record.to_bytes())
 }
 
 fn main() -> u8 {
