@@ -1,5 +1,6 @@
+import crc
 import file_details
-import system { FakeDisk, FakeStdout }
+import system { FakeDisk, FakeEnv, FakeLog, FakeStdout }
 
 with Fs, Disk, FileInfo, FileControl = FakeDisk.new()
 
@@ -124,6 +125,27 @@ test "it starts over if its record is damaged" {
   built_once()
   io.save("site/.remembered/record", "")
   expect printed().starts_with("starting over, because the record of task results is damaged\n")
+}
+
+// It has the right header and checksum, as another version's record would.
+fn whole_record(body: [u8]) -> List<u8> {
+  concat(["remembered\n", crc.crc32(0, body).le_bytes(), body])
+}
+
+test "it refuses a record from an incompatible version, and says how to start over"
+    with Env = FakeEnv { arguments: ["site"], trusts_arguments: true }, Log = FakeLog.new() {
+  built_once()
+  io.save("site/.remembered/record", whole_record("newer"))
+  io.save("site/a.txt", "edited")
+  before = copy Fs.files
+  expect main() == 1 and Fs.files == before
+  expect Log.lines == [
+    "the record of task results is from an incompatible version. "
+      + `To start over, remove "site/.remembered/record"`,
+  ]
+
+  io.remove("site/.remembered/record")
+  expect printed() == "a.txt: running, because no run of it is recorded\n"
 }
 
 fn mode_of(path: Path) -> Int {
