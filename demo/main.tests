@@ -239,3 +239,31 @@ test "it only removes or reports what it made, and hasn't since seen go" (edits:
     expect site() == expected
   }
 }
+
+type Flaw = unknown_body(List<u8>) | more_than_expected(u8) | unreadable | cut_short
+
+test "of the records that it can't load, it only replaces a damaged one" (
+  flaw: Flaw,
+  edits: List<Edit>,
+) {
+  built_once()
+  path: Path = "site/.remembered/record"
+  saved = io.read(path)
+  match flaw {
+    :unknown_body(body) => io.save(path, whole_record(body))
+    :more_than_expected(byte) =>
+      io.save(path, whole_record(saved[whole_record([]).size..] + [byte]))
+    :unreadable => make_unreadable(path)
+    :cut_short => io.save(path, saved[..saved.size - 1])
+  }
+
+  for change in edits { carry_out(change) }
+  file_details.chmod("site/.remembered", 0o755)
+  before = copy Fs.files
+  if flaw is :cut_short {
+    expect printed().starts_with("starting over")
+  } else {
+    expect printed() fails
+    expect Fs.files == before and mode_of("site/.remembered") == 0o755
+  }
+}
