@@ -78,3 +78,4 @@
 ### The demo
 - It saves its record and its copies at mode 600. It also sets .remembered to 700 if it may, since a copy's name is its hash.
 - An output that's there keeps its mode, and a new one gets 666 less the present umask, whether it's written or restored.
+- If its record is from an incompatible version, it changes nothing, says on standard error which file to remove, and exits with 1. If the record is damaged, it starts over.

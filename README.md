@@ -236,6 +236,7 @@ fn main() {
 - To have a task done again, force it, by calling `start` with no reasons. Don't `forget` it, since that makes its outputs leftovers until it has run.
 - Decide a task again after one of its runs is overtaken, since that run may have written over the forced run's outputs.
 - Save the record even if every task was skipped, since a skip can change which outputs are left over. Save it after a failure as well, since that can change the next plan's order. To have a killed run explained as unfinished, save it after `start` too.
+- Don't replace a record that's `:incompatible`, since it may have a newer version's pins. Stop, as the demo does.
 
 ## What's proved
 **Deciding**
@@ -283,7 +284,7 @@ Once a task's step is to run or wait, each name that it's known to write is *uns
 **Where the proofs stop.** They suppose that `look` and `has_copy` change nothing, and give each question one answer, or fail, throughout a call. They take your reports as true, and suppose that you carry out each restore. They go by names. So a file that someone deletes and makes again between two calls is taken for the same one, and a leftover that a task only reads through a link or in a folder's listing can be `untouched`. They're about calls that return, so they don't rule out a panic or running out of memory. A loaded record is trusted to be one that the package exported, since a checksum doesn't stop forgery. A run is taken to end on the record that started it, or on one that was exported from that since.
 
 ## What's only tested
-tests/model.tests compares the package with a plain model, through edits, failures, restarts, pins, overlapping runs and every call above but `plan`. Its tasks remove, share and rewrite files, and its `look` and `has_copy` sometimes fail. tests/plan_model.tests does the same for the plans of random projects, and then carries each one out. They and the example tests are all that check these:
+tests/model.tests compares the package with a plain model, through edits, failures, restarts, pins, overlapping runs and every call above but `plan`. Its tasks remove, move, share and rewrite files, and its `look` and `has_copy` sometimes fail. tests/plan_model.tests does the same for the plans of random projects, and then carries each one out. They and the example tests are all that check these:
 - A skip or a restore leaves the files as a fresh run would, if the task reports all that it reads.
 - The order of reasons, changes and leftovers, and that none is listed twice.
 - A plan's exact order, its cycles and clashes, whom a task waits for, that a planned run leaves out no settled reason, and which repeat is named.
@@ -293,7 +294,7 @@ tests/model.tests compares the package with a plain model, through edits, failur
 - `traces` and `why_last_ran` report what's stored, which the claims rely on, and `tasks` lists every task.
 - The default of 8 traces, and the words of `explain`.
 - The checksum notices a record that's cut short, added to or has a bit wrong, and earlier versions' records still load.
-- The demo, on a simulated disk, including its message for a discarded run.
+- The demo, on a simulated disk, including its message for a discarded run, the modes of its files, and that it leaves an incompatible record alone.
 
 Loading checks at run time that each task is down as producing the outputs of its latest trace, and has no more unpinned traces than the limit. It refuses the record as `:incompatible` if not.
 

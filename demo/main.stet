@@ -103,9 +103,13 @@ fn build_all(edit record: Record, folder: Path) {
   }
 }
 
+type IncompatibleRecord { path: Path }
+
+// An incompatible record is left alone, since the version that saved it can still use it.
 fn load(state: Path) -> Record {
   saved = read_if_there(state, "record") else return Record.new()
   Record.from_bytes(saved) catch e {
+    if e is :incompatible { fail IncompatibleRecord { path: "{state}/record" } }
     Console.print("starting over, because {e}")
     Record.new()
   }
@@ -137,6 +141,12 @@ fn update(folder: Path) {
 
 fn main() -> u8 {
   [folder] = Env.args() else return io.report(2, "usage: demo FOLDER")
-  update("{folder}")
+  update("{folder}") catch IncompatibleRecord(e) {
+    return io.report(
+      1,
+      "the record is from an incompatible version. To start over, remove {e.path}",
+    )
+  }
+
   0
 }

@@ -139,10 +139,8 @@ test "it refuses a record from an incompatible version, and says how to start ov
   io.save("site/a.txt", "edited")
   before = copy Fs.files
   expect main() == 1 and Fs.files == before
-  expect Log.lines == [
-    "the record of task results is from an incompatible version. "
-      + `To start over, remove "site/.remembered/record"`,
-  ]
+  expect Log.lines
+    == ["the record is from an incompatible version. To start over, remove site/.remembered/record"]
 
   io.remove("site/.remembered/record")
   expect printed() == "a.txt: running, because no run of it is recorded\n"
