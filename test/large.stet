@@ -1,6 +1,6 @@
 // Runs a large project through the built package, and prints how long each stage takes. Work that
 // grew with the square of the tasks or of one task's inputs wouldn't end in time.
-import remembered { Fingerprint, Record }
+import remembered { Fingerprint, Record, Task }
 
 // Every name has a fingerprint of SHA-256's length, which changes from one edition to the next.
 fn look(name: Str, edition: Int) -> Fingerprint? { "{edition} {name}".pad_end(64) }
@@ -119,8 +119,40 @@ fn try_pins(count: Int) {
   })
 }
 
+// Each task's slow run moves all its inputs, and is overtaken.
+fn try_spoiled_runs(task_count: Int, inputs: Int) {
+  Console.print("{task_count} tasks that move {inputs} inputs")
+  tasks = List.filled_by(task_count, n => Task { name: "task{n}", recipe: "r" })
+  var record = Record.new()
+  stage("overtake", () => {
+    for at, task in tasks {
+      var slow = record.start(task.name, task.recipe, [:no_trace])
+      slow.read("out/task{at + 1}/0", none)
+      for n in 0..inputs {
+        slow.read(input_of(task.name, n), "mine")
+        slow.wrote(input_of(task.name, n), none)
+        slow.wrote("out/{task.name}/{n}", "mine")
+      }
+
+      forced = record.start(task.name, task.recipe)
+      if record.finish(take forced, _ => none) is not :recorded { return false }
+      if record.finish(take slow, _ => none) is not :overtaken { return false }
+    }
+
+    true
+  })
+
+  stage("no leftovers", () => record.leftovers([], _ => "mine").untouched.is_empty())
+  stage("plan", () => {
+    plan = record.plan(tasks, _ => none, (_, _) => true) catch _ { return false }
+    plan.steps.map(step => step.task) == tasks.reversed()
+  })
+}
+
 fn main() {
   try_project(10_000, 20)
   try_project(1, 200_000)
   try_pins(2_000)
+  try_spoiled_runs(10_000, 20)
+  try_spoiled_runs(1, 200_000)
 }
