@@ -230,7 +230,7 @@ fn main() {
 - Have `look` answer for a name that has become a folder, or whose folder has become a file. It's asked about names that only past runs used, and no trace that has one is used while it fails.
 - Report an output even if you didn't rewrite it because it was already right, or it becomes a leftover.
 - A run that reads a name and then changes it isn't recorded. If that's just its lock file or its old output, and the result can't depend on it, leave that read out.
-- Take a file that a task has moved to safety before that name is produced again. If a run removes or leaves changed something that it read, and that no task had made, every name that it wrote is disowned. **That only lasts until a later run, skip or restore produces the name,** which is then a task's work again, and can be `untouched`. It also needs you to report the read before the write or the removal, and to `finish` or `abandon` the run.
+- Take a file that a task has moved to safety before that name is produced again. If a run removes or leaves changed something that it read, and that no task had made, every name that it wrote is disowned. **That only lasts until a later run, skip or restore produces the name,** which is then a task's work again, and can be `untouched`. A run that overlaps the move counts as later if it ends later. The rule also needs you to report the read before the write or the removal, and to `finish` or `abandon` the run.
 - Spell each name one way, since `./a` and `a` are different names, and decide a task after those whose outputs it reads, as in a plan.
 - `disown` each leftover that you remove. Otherwise a file that someone puts there before your next call of `leftovers` is taken for it.
 - To have a task done again, force it, by calling `start` with no reasons. Don't `forget` it, since that makes its outputs leftovers until it has run.

@@ -471,8 +471,7 @@ pub fn force(
 }
 
 // The harm that rule 18 guards against: a run is still open when its task is forced, and brings the
-// bad result back once that's recorded. This returns the traces that the forced run left, if it
-// was.
+// bad result back. This returns the traces that the forced run left, if it was recorded.
 pub fn finish_after_forcing(
   world: World,
   later: World,

@@ -372,8 +372,8 @@ pub fn Record.start(edit self, task: Str, recipe: Str, reasons: Reasons = [:forc
 // Ends a run that succeeded. Its inputs are looked at again, and it's only recorded if none of them
 // changed. If `look` fails, the run stays unfinished. Recording a forced run drops each older trace
 // of its recipe, unless the two found different things under a name that both read. It also spares
-// a pinned trace if `look` shows that one of its other inputs is different now.
-// Any run of the task that started before it is then overtaken, and nothing is looked at for that.
+// a pinned trace if `look` shows that one of its other inputs is different now. And it overtakes
+// each run of its task that started earlier. Finishing one of those looks at nothing.
 pub fn Record.finish<E>(edit self, take run: Run, look: fn(Str) -> Fingerprint? fails E) -> Outcome
     fails E {
   spec is_overtaken = (old self).has_overtaken(old run)

@@ -118,10 +118,9 @@ fn load(state: Path) -> Record {
 // A copy is named by its hash, which would let others test a guess at what it holds. If the
 // folder's mode isn't ours to change, the files in it are still private.
 fn hide_names(state: Path) {
-  file_details.set_metadata(io.Folder.open_to_edit(state), mode: 0o700) catch io.Error {
-    reason: :denied | :unsupported,
-    ..,
-  } {}
+  file_details.set_metadata(io.Folder.open_to_edit(state), mode: 0o700) catch e {
+    if e.reason is not :denied | :unsupported { fail e }
+  }
 }
 
 fn update(folder: Path) {
