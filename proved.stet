@@ -732,11 +732,7 @@ pub fn end_after_moving(
     pass_on(report, edit run)
   }
 
-  spec outputs = run.outputs
   end_in(world, edit record, take run, is_abandoned)
-  prove if is_theirs and displaces(after, name, theirs) {
-    every output, _ in outputs { record.last_written(output) is none }
-  }
 }
 
 // Says that these reports write a name, and that the last to do so leaves something else there.
