@@ -34,7 +34,7 @@ spec fn World.holds(self, contents: Contents) -> Bool {
 }
 
 pub fn decide_in(world: World, edit record: Record, task: Str, recipe: Str) -> Decision {
-  // This is rule 1, in terms that share nothing with the package's own claims.
+  // This is the rule on skips, in terms that share nothing with the package's own claims.
   claim if succeeds {
     (result is :skip) == any trace in (old record).traces(task) {
       trace.recipe == recipe and world.holds(trace.inputs) and world.holds(trace.outputs)
@@ -44,7 +44,7 @@ pub fn decide_in(world: World, edit record: Record, task: Str, recipe: Str) -> D
   // Whatever can't be looked at, there's an answer.
   claim if world.unreadable_copies.is_empty() { succeeds }
 
-  // The harm that rule 10 guards against: that answer takes something on trust.
+  // The harm behind the rule on unchecked names: that answer takes something on trust.
   claim if succeeds and result is not :run(_) {
     record.traces(task).first() is some(used) and every name in world.unreadable {
       not used.inputs.has(name) and not used.outputs.has(name)
@@ -114,7 +114,7 @@ proof fn restores_agree<E>(
   }
 }
 
-// The harm that rule 11 guards against: a dry run says one thing, and the build does another.
+// The harm behind the rule on plans: a dry run says one thing, and the build does another.
 // `record_then` is the record when the step's turn comes, in which other tasks may have changed.
 fn decide_as_planned<E>(
   record: Record,
@@ -312,7 +312,7 @@ fn end_in(world: World, edit record: Record, take run: Run, is_abandoned: Bool) 
   }
 }
 
-// The harm that rule 12 guards against: a run comes to nothing, and the next plan again has it read
+// The harm behind the rule on order: a run comes to nothing, and the next plan again has it read
 // another task's output before that task has had its turn.
 pub fn plan_after_failing(
   world: World,
@@ -347,7 +347,7 @@ pub fn leftovers_in(world: World, edit record: Record, tasks: [Text]) -> Leftove
     not result.untouched.has(name) and record.last_written(name) == (old record).last_written(name)
   }
 
-  // The harm that rule 9 guards against: a tool removes what's untouched, and a task that was up to
+  // A harm behind the rule on leftovers: a tool removes what's untouched, and a task that was up to
   // date no longer is.
   claim if succeeds {
     every task in tasks {
@@ -385,8 +385,8 @@ fn pass_on(report: Report, edit run: Run) {
   }
 }
 
-// The harm that rule 3 guards against: a run reads an input, does anything else, and then either
-// sees it differently or ends with it changed. That run is never recorded.
+// The harm behind the rule on changes midway: a run reads an input, does anything else, and then
+// either sees it differently or ends with it changed. That run is never recorded.
 pub fn change_midway(
   world: World,
   edit record: Record,
@@ -414,8 +414,8 @@ pub fn change_midway(
   finish_in(world, edit record, take run)
 }
 
-// Discarding every run would keep rule 3 too. So a run whose reports all agree with what's there is
-// always recorded, and the task is then skipped.
+// Discarding every run would keep that rule too. So a run whose reports all agree with what's there
+// is always recorded, and the task is then skipped.
 pub fn run_undisturbed(
   world: World,
   edit record: Record,
@@ -445,7 +445,7 @@ pub fn run_undisturbed(
   decide_in(world, edit record, task, recipe)
 }
 
-// The harm that rule 8 guards against: a person forces a task to be rid of a result, and a trace
+// A harm behind the rule on forcing: a person forces a task to be rid of a result, and a trace
 // that could have given it stays behind the new one. No call brings back a trace that has gone.
 pub fn force(
   world: World,
@@ -470,7 +470,7 @@ pub fn force(
   finish_in(world, edit record, take run)
 }
 
-// The harm that rule 18 guards against: a run is still open when its task is forced, and brings the
+// The other harm behind that rule: a run is still open when its task is forced, and brings the
 // bad result back. This returns the traces that the forced run left, if it was recorded.
 pub fn finish_after_forcing(
   world: World,
@@ -526,8 +526,8 @@ pub fn run_past_a_pin(world: World, edit record: Record, take run: Run, kept: Tr
   finish_in(world, edit record, take run)
 }
 
-// This is rule 15, for a decision about any task. The answer after pinning is a right one for the
-// record as it was before.
+// This is the rule on pins, for a decision about any task. The answer after pinning is a right one
+// for the record as it was before.
 fn decide_after_pinning<E>(
   edit record: Record,
   pinned: Str,
@@ -578,7 +578,7 @@ pub fn decide_after_pinning_in(
   )
 }
 
-// This is rule 15 for leftovers.
+// This is the rule on pins, for leftovers.
 pub fn leftovers_around_pinning(
   world: World,
   edit record: Record,
@@ -597,7 +597,7 @@ pub fn leftovers_around_pinning(
   (leftovers_in(world, edit unpinned, tasks), leftovers_in(world, edit record, tasks))
 }
 
-// The harm that rule 2 guards against: every trace saw nothing where there's now something.
+// The harm behind the rule on absence: every trace saw nothing where there's now something.
 pub fn decide_after_appearance(
   world: World,
   edit record: Record,
@@ -614,7 +614,7 @@ pub fn decide_after_appearance(
   decide_in(world, edit record, task, recipe)
 }
 
-// The harm that rule 6 guards against: a run writes something, and however it ends, that's offered
+// A harm behind the rule on leftovers: a run writes something, and however it ends, that's offered
 // for removal while its task still exists.
 pub fn leftovers_after_writing(
   world: World,
@@ -639,7 +639,7 @@ spec fn was_made(record: Record, reports: [Report], name: Str, fingerprint: Str?
   }
 }
 
-// The other harm that rule 6 guards against: at any point, a run reads something that no task made,
+// A harm behind the rule on a person's work: at any point, a run reads something that no task made,
 // and what it turns that into is offered for removal as a task's own work.
 pub fn leftovers_after_rewriting(
   world: World,
@@ -688,7 +688,7 @@ pub fn leftovers_after_rewriting(
   leftovers_in(world, edit record, tasks)
 }
 
-// The harm that rule 17 guards against: at any point, a run reads something that no task made, and
+// The other harm behind that rule: at any point, a run reads something that no task made, and
 // its last write to that name doesn't put it back. The only copy may now be in anything that the
 // run wrote, so however it ends, the record takes none of that for a task's work.
 pub fn end_after_moving(
