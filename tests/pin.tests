@@ -1,7 +1,6 @@
 // Pins, as a user of the package sees them.
-import codec
 import remembered { Decision, Record, Task, Trace, explain }
-import /helpers { change, contents, look_in, trace_of }
+import /helpers { ask, change, contents, look_in, old_record, ran, run_of, trace_of }
 
 // It has one task, t, which reads a. Its traces are named by what they found there.
 type Project { record: Record, files: Map<Text, Text> = Map(), copies: Set<(Text, Text)> = Set() }
@@ -50,9 +49,7 @@ fn Project.build_each(edit self, numbers: [Int]) {
 fn Project.fail_with(edit self, n: Int) {
   @files["a"] = "{n}"
   :run(reasons) = @decide() else panic("it should have to run")
-  var run = @record.start("t", "r", reasons)
-  run.read("a", "{n}")
-  @record.abandon(take run)
+  @record.abandon(run_of(edit @record, "t", "a={n}", "", reasons))
 }
 
 fn names_of(traces: [Trace]) -> Text { traces.map(trace => trace.inputs["a"] else "-").join(" ") }
@@ -159,8 +156,7 @@ test "a record that was saved before there were pins loads with none" {
     df30da4e413241614131614178e0a203b17b2e9edde4417262416141326241784132417262416141316241784131
     02
     """
-  record = Record.from_bytes(codec.from_hex(saved.replace("\n", "")) else panic("it's hex"))
-  var project = Project { record }
+  var project = Project { record: old_record(saved) }
   expect project.traces() == "2 1" and project.pinned() == ""
   expect project.record.pin("t")
   project.build_each([3, 4])
@@ -171,58 +167,47 @@ fn pinned_trace(inputs: Str, outputs: Str) -> Trace {
   Trace { ..trace_of("r", inputs, outputs), is_pinned: true }
 }
 
-// Records a forced run, during which the names that it doesn't read are as in `rest`.
-fn Record.force(edit self, inputs: Str, outputs: Str, rest: Str = "") {
-  var run = @start("t", "r")
-  for name, found in contents(inputs) { run.read(name, found) }
-  for name, written in contents(outputs) { run.wrote(name, written) }
-  expect @finish(take run, name => look_in("{inputs} {outputs} {rest}", name)) == :recorded
-}
-
 fn record_with_a_pin(inputs: Str, outputs: Str) -> Record {
   var record = Record.new(max_traces: 1)
-  record.force(inputs, outputs)
+  ran(edit record, "t", inputs, outputs, [:forced])
   expect record.pin("t")
   record
 }
 
-fn Record.ask(edit self, world: Str) -> Decision {
-  @decide("t", "r", name => look_in(world, name), (_, _) => true)
-}
-
 test "a forced run gets rid of a pinned bad output, and takes over its pin" {
   var record = record_with_a_pin(each("a=1", "a=1 b=1", "a=1 c=1", "a=1 d"), "x=bad")
-  record.force("a=1 b=1", "x=good", rest: "c=1")
+  ran(edit record, "t", "a=1 b=1", "x=good", [:forced], rest: "c=1")
   expect record.traces("t") == [pinned_trace("a=1 b=1", "x=good")]
-  expect record.ask("a=1 b=2 c=1 x=good") == :run([:input_changed(change("b", "1", "2"))])
+  expect ask(edit record, "t", "a=1 b=2 c=1 x=good")
+    == :run([:input_changed(change("b", "1", "2"))])
 }
 
 test "a pinned trace that no longer matched outlasts a forced run" {
   var record = record_with_a_pin("a=1 c=1 d=1", "x=release")
   inputs = each("a=2", "a=1 b=1", "")
-  record.force(inputs, "x=new", rest: each("c=2 d=1", "c=1", "c=? d=2"))
+  ran(edit record, "t", inputs, "x=new", [:forced], rest: each("c=2 d=1", "c=1", "c=? d=2"))
   expect record.traces("t")
     == [trace_of("r", inputs, "x=new"), pinned_trace("a=1 c=1 d=1", "x=release")]
-  expect record.ask("a=1 c=1 d=1 x=release") == :skip
+  expect ask(edit record, "t", "a=1 c=1 d=1 x=release") == :skip
 }
 
 test "a forced run drops a pinned trace that may have matched" {
   var record = record_with_a_pin("a=1 c=1", "x=bad")
-  (outputs, rest) = each(("x=good", "c=?"), ("x=good c=2", ""), ("x=good c", ""))
-  record.force("a=1", outputs, rest)
+  (outputs, rest) = each(("x=good", "c=?"), ("x=good c=2", "c=2"), ("x=good c", ""))
+  ran(edit record, "t", "a=1", outputs, [:forced], rest)
   expect record.traces("t") == [pinned_trace("a=1", outputs)]
 }
 
 test "a forced run doesn't look at the inputs of a trace that isn't pinned" {
   var record = Record.new()
-  record.force("c=1", "x=old")
+  ran(edit record, "t", "c=1", "x=old", [:forced])
   expect record.finish(record.start("t", "r"), _ => panic("the run read nothing")) == :recorded
   expect record.traces("t") == [trace_of("r", "", "")]
 }
 
 test "a run that started before a pin takes it over only if it's recorded" {
   var record = Record.new(max_traces: 1)
-  record.force("a=1", "x=1")
+  ran(edit record, "t", "a=1", "x=1", [:forced])
   var good = record.start("t", "r"), spoiled = record.start("t", "r")
   good.read("a", "1")
   spoiled.read("a", "0")

@@ -1,18 +1,6 @@
 // Plans, as a user of the package sees them.
-import remembered { Action, Plan, Record, RepeatedTask, Run, Task, explain }
-import /helpers { Unreadable, contents, has_copy_in, look_in }
-
-fn Record.run_of(edit self, task: Str, inputs: Str, outputs: Str) -> Run {
-  var run = @start(task, "r", [:no_trace])
-  for name, found in contents(inputs) { run.read(name, found) }
-  for name, written in contents(outputs) { run.wrote(name, written) }
-  run
-}
-
-fn Record.ran(edit self, task: Str, inputs: Str, outputs: Str) {
-  run = @run_of(task, inputs, outputs)
-  expect @finish(take run, name => look_in(inputs, name)) == :recorded
-}
+import remembered { Action, Plan, Record, RepeatedTask, Task, explain }
+import /helpers { Unreadable, ask, has_copy_in, left, look_in, ran, run_of, unreadable }
 
 // Reads "a b! c*" as three tasks, of which b is forced and c has a new recipe.
 fn listed(tasks: Str) -> List<Task> {
@@ -49,15 +37,15 @@ fn Record.outline(self, tasks: Str, world: Str, lost: Str = "") -> List<Text> {
 }
 
 fn Record.ran_chain(edit self, n: Int) {
-  @ran("compile", "src={n}", "obj={n}")
-  @ran("link", "obj={n}", "app={n}")
-  @ran("pack", "app={n}", "zip={n}")
+  ran(edit self, "compile", "src={n}", "obj={n}")
+  ran(edit self, "link", "obj={n}", "app={n}")
+  ran(edit self, "pack", "app={n}", "zip={n}")
 }
 
 test "a changed source runs the task that reads it, and those past that wait" {
   var record = Record.new()
   record.ran_chain(1)
-  record.ran("docs", "text=1", "html=1")
+  ran(edit record, "docs", "text=1", "html=1")
   before = record.to_bytes()
   rest = "obj=1 app=1 zip=1 text=1 html=1"
   expect record.outline("pack docs link compile", "src=1 {rest}")
@@ -107,9 +95,9 @@ test "a list that repeats a task is refused, naming the first repeat" {
 
 test "an absent input and a failed run's output order the tasks too" {
   var record = Record.new()
-  record.ran("page", "menu css=1", "html=1")
-  record.ran("nav", "", "menu=1")
-  record.abandon(record.run_of("style", "", "css=1"))
+  ran(edit record, "page", "menu css=1", "html=1")
+  ran(edit record, "nav", "", "menu=1")
+  record.abandon(run_of(edit record, "style", "", "css=1"))
   expect record.outline("page fresh style nav", "css=1 html=1 menu=1") == [
     "style runs: no run of it is recorded; its last run failed",
     "nav skips",
@@ -120,21 +108,21 @@ test "an absent input and a failed run's output order the tasks too" {
 
 // Ends a run that leaves no trace, in each way that it can.
 fn Record.spoil(edit self, task: Str, inputs: Str) {
-  run = @run_of(task, inputs, "")
+  run = run_of(edit self, task, inputs, "")
   match each("failed", "discarded", "unfinished") {
     "failed" => @abandon(take run)
     "discarded" => expect @finish(take run, _ => "edited") is :discarded(_)
-    else => expect @finish(take run, _ => fail Unreadable {}) fails Unreadable {}
+    else => expect @finish(take run, unreadable) fails Unreadable {}
   }
 }
 
 test "what a failed run read orders the tasks, until its task is skipped" {
   var record = Record.new()
-  record.ran("gen", "a=1", "g=1")
-  record.ran("app", "a=1 g=1", "x=1")
+  ran(edit record, "gen", "a=1", "g=1")
+  ran(edit record, "app", "a=1 g=1", "x=1")
   expect record.pin("gen") and record.pin("app")
-  record.ran("gen", "a=2", "g=2")
-  record.ran("app", "a=2", "x=2")
+  ran(edit record, "gen", "a=2", "g=2")
+  ran(edit record, "app", "a=2", "x=2")
   world = "a=1 g=2 x=2"
   expect record.outline("app gen", world)
     == ["app runs: input a changed", "gen restores g from 2 to 1"]
@@ -143,17 +131,17 @@ test "what a failed run read orders the tasks, until its task is skipped" {
   if each(false, true) { record = Record.from_bytes(record.to_bytes()) }
   expect record.outline("app gen", world)
     == ["gen restores g from 2 to 1", "app restores x from 2 to 1"]
-  expect record.leftovers(["app"], name => look_in(world, name)).untouched == ["g"]
+  expect left(edit record, ["app"], world) == "g"
 
-  expect record.decide("app", "r", name => look_in("a=2 x=2", name), (_, _) => true) == :skip
+  expect ask(edit record, "app", "a=2 x=2") == :skip
   expect record.outline("app gen", "a=2 g=2 x=2") == ["app skips", "gen skips"]
 }
 
 test "what a failed run found absent orders the tasks, even after a run that read nothing" {
   var record = Record.new()
-  record.ran("gen", "s=1", "g=1")
+  ran(edit record, "gen", "s=1", "g=1")
   for inputs in ["g", ""] {
-    record.abandon(record.run_of("app", inputs, ""))
+    record.abandon(run_of(edit record, "app", inputs, ""))
     expect record.outline("app gen", "s=1")
       == ["gen restores g from - to 1", "app runs: no run of it is recorded; its last run failed"]
   }
@@ -161,14 +149,14 @@ test "what a failed run found absent orders the tasks, even after a run that rea
 
 test "what a failed run read can make a cycle, until its task is restored or recorded" {
   var record = Record.new()
-  record.ran("t", "", "x=1")
-  record.ran("u", "x=1", "y=1")
+  ran(edit record, "t", "", "x=1")
+  ran(edit record, "u", "x=1", "y=1")
   record.spoil("t", "y=1")
   expect record.outline("u t", "x=1 y=1") == ["u skips", "t skips", "cycle of u, t"]
   if each(true, false) {
-    expect record.decide("t", "r", _ => none, (_, _) => true) is :restore(_)
+    expect ask(edit record, "t", "") is :restore(_)
   } else {
-    record.ran("t", "", "x=1")
+    ran(edit record, "t", "", "x=1")
   }
 
   expect record.outline("u t", "x=1 y=1") == ["t skips", "u skips"]
@@ -176,10 +164,10 @@ test "what a failed run read can make a cycle, until its task is restored or rec
 
 test "a cycle is reported, and doesn't stop the plan" {
   var record = Record.new()
-  record.ran("gen", "src=1", "doc=1")
-  record.ran("tex", "doc=1 bbl=1", "aux=1")
-  record.ran("bib", "aux=1", "bbl=1")
-  record.ran("index", "aux=1 bbl=1", "idx=1")
+  ran(edit record, "gen", "src=1", "doc=1")
+  ran(edit record, "tex", "doc=1 bbl=1", "aux=1")
+  ran(edit record, "bib", "aux=1", "bbl=1")
+  ran(edit record, "index", "aux=1 bbl=1", "idx=1")
   rest = "doc=1 aux=1 bbl=1 idx=1"
   expect record.outline("index bib tex gen", "src=1 {rest}")
     == ["gen skips", "bib skips", "tex skips", "index skips", "cycle of bib, tex"]
@@ -194,8 +182,8 @@ test "a cycle is reported, and doesn't stop the plan" {
 
 test "a clash is reported among the listed tasks, and doesn't stop the plan" {
   var record = Record.new()
-  record.ran("t", "", "x=1")
-  record.ran("u", "", "x=2")
+  ran(edit record, "t", "", "x=1")
+  ran(edit record, "u", "", "x=2")
   expect record.outline("t u", "x=2")
     == ["t restores x from 2 to 1", "u restores x from 1 to 2", "clash on x by t, u"]
   expect record.outline("t! u", "x=2")
@@ -205,29 +193,29 @@ test "a clash is reported among the listed tasks, and doesn't stop the plan" {
 
 test "clashes are sorted, and count a removal and a failed run's output but no older trace's" {
   var record = Record.new()
-  record.ran("t", "in=1", "z=1 y x=1 w=1")
-  record.ran("u", "a=1", "w=1")
-  record.ran("u", "a=2", "in=1 z=1 y=1")
-  record.abandon(record.run_of("u", "a=3", "x=2 z=2"))
+  ran(edit record, "t", "in=1", "z=1 y x=1 w=1")
+  ran(edit record, "u", "a=1", "w=1")
+  ran(edit record, "u", "a=2", "in=1 z=1 y=1")
+  record.abandon(run_of(edit record, "u", "a=3", "x=2 z=2"))
   expect record.outline("t! u!", "")[2..]
     == ["clash on x by u, t", "clash on y by u, t", "clash on z by u, t"]
 }
 
 test "a task waits for all that made a name unsettled, and not just for the first or the last" {
   var record = Record.new()
-  record.ran("t", "", "x=1 y=1")
-  record.ran("u", "", "x=1")
-  record.ran("v", "y=1 x=1", "")
+  ran(edit record, "t", "", "x=1 y=1")
+  ran(edit record, "u", "", "x=1")
+  ran(edit record, "v", "y=1 x=1", "")
   expect record.outline("v u! t", "x=1 y=1")[..3]
     == ["u runs: it was forced", "t waits for u", "v waits for u, t"]
 }
 
 test "an older trace's output is unsettled too, and a trace without it can still skip" {
   var record = Record.new()
-  record.ran("t", "a=1", "x=1")
-  record.ran("t", "a=2", "y=1")
-  record.ran("u", "b=1", "z=1")
-  record.ran("u", "b=2 x=1", "z=1")
+  ran(edit record, "t", "a=1", "x=1")
+  ran(edit record, "t", "a=2", "y=1")
+  ran(edit record, "u", "b=1", "z=1")
+  ran(edit record, "u", "b=2 x=1", "z=1")
   expect record.outline("t u", "a=3 b=2 x=1 y=1 z=1")
     == ["t runs: input a changed", "u waits for t"]
   expect record.outline("t u", "a=3 b=1 x=1 y=1 z=1") == ["t runs: input a changed", "u skips"]
@@ -235,10 +223,10 @@ test "an older trace's output is unsettled too, and a trace without it can still
 
 test "a name that can't be checked is looked at once in the whole plan" {
   var record = Record.new(), looked = List<Text>()
-  record.ran("t", "a=1", "x=1")
-  record.ran("t", "a=2 x=1", "y=1")
-  record.ran("u", "x=1", "z=1")
-  record.ran("v", "x=1", "w=1")
+  ran(edit record, "t", "a=1", "x=1")
+  ran(edit record, "t", "a=2 x=1", "y=1")
+  ran(edit record, "u", "x=1", "z=1")
+  ran(edit record, "v", "x=1", "w=1")
   world = "a=1 x=? y=1 z=1 w=1"
   expect record.outline("t", world) == ["t runs: input a changed; x couldn't be checked"]
   plan = record.plan(
@@ -256,9 +244,9 @@ test "a name that can't be checked is looked at once in the whole plan" {
 
 test "a failure in asking for a copy is passed on, but a task that waits doesn't ask" {
   var record = Record.new()
-  record.ran("t", "", "x=1")
-  record.ran("u", "a=1", "y=1")
-  record.ran("u", "x=1", "y=2")
+  ran(edit record, "t", "", "x=1")
+  ran(edit record, "u", "a=1", "y=1")
+  ran(edit record, "u", "x=1", "y=2")
   expect record.plan(listed("t"), _ => none, (_, _) => fail Unreadable {}) fails Unreadable {}
   plan = record.plan(listed("t! u"), name => look_in("a=1", name), (_, _) => fail Unreadable {})
   expect show(plan.steps[1].action) == "waits for t"
