@@ -146,6 +146,21 @@ test "it refuses a record from an incompatible version, and says how to start ov
   expect printed() == "a.txt: running, because no run of it is recorded\n"
 }
 
+test "it takes just one folder" with Log = FakeLog.new() {
+  arguments = each("", "site other").words().map(word => "{word}")
+  with Env = FakeEnv { arguments, trusts_arguments: true } { expect main() == 2 }
+  expect Log.lines == ["usage: demo FOLDER"]
+}
+
+test "it makes a folder that doesn't exist, and says nothing"
+    with Env = FakeEnv { arguments: ["site"], trusts_arguments: true },
+      Console = FakeStdout.new(),
+      Log = FakeLog.new() {
+  expect main() == 0
+  expect Console.out.is_empty() and Log.lines.is_empty()
+  expect io.list_names("site") == [".remembered"]
+}
+
 fn mode_of(path: Path) -> Int {
   (file_details.metadata(path, follow: true) else panic("it should be there")).mode & 0o777
 }

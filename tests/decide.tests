@@ -1,7 +1,7 @@
 // Deciding, and recording runs, as a user of the package sees them.
 import remembered { Change, Reason, Record, explain }
 import /helpers {
-  Unreadable, ask, change, forced_or_not, look_in, ran, run_of, trace_of, unreadable, why_run,
+  Unreadable, ask, change, forced_or_not, left, look_in, ran, run_of, trace_of, unreadable, why_run,
 }
 
 test "a task is run, then skipped, then restored when its input goes back" {
@@ -177,4 +177,25 @@ test "a task keeps 8 traces by default" {
   var record = Record.new()
   for n in 0..9 { ran(edit record, "t", "a={n}", "") }
   expect record.traces("t") == List.filled_by(8, age => trace_of("r", "a={8 - age}", ""))
+}
+
+test "a run that outlasts forgetting its task makes the task known again" {
+  var record = Record.new()
+  run = run_of(edit record, "t", "a=1", "x=1")
+  record.forget("t")
+  expect record.tasks().is_empty()
+  world = "a=1 x=1"
+  if each(true, false) {
+    expect record.finish(take run, name => look_in(world, name)) == :recorded
+    expect ask(edit record, "t", world) == :skip
+  } else {
+    record.abandon(take run)
+    expect explain(why_run(edit record, "t", world))
+      == "no run of it is recorded; its last run failed"
+    expect left(edit record, ["t"], world) == "" and left(edit record, [], world) == "x"
+  }
+
+  expect record.tasks() == ["t"]
+  expect record.why_last_ran("t") is some(reasons)
+    and explain(reasons) == "no run of it is recorded"
 }

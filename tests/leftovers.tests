@@ -1,6 +1,9 @@
 // Leftovers, as a user of the package sees them.
-import remembered { Record }
-import /helpers { Unreadable, ask, change, forced_or_not, left, look_in, ran, run_of, unreadable }
+import remembered { Change, Record, Task }
+import /helpers {
+  Unreadable, ask, change, contents, forced_or_not, left, look_in, ran, run_of, trace_of,
+  unreadable,
+}
 
 test "an output is left over when its task stops writing it, even if its trace is gone" {
   var record = Record.new(max_traces: 1)
@@ -266,4 +269,62 @@ test "a forgotten task runs again, and its outputs can still be found" {
   expect record.tasks() == ["a", "c"]
   expect ask(edit record, "b", "b.out=X") == :run([:no_trace])
   expect left(edit record, ["a", "c"], "a.out=X b.out=X c.out=X") == "b.out"
+}
+
+test "a write that's reported before its read loses that input" {
+  var record = Record.new()
+  var run = run_of(edit record, "t", "", "src=1")
+  run.read("src", "1")
+  expect record.finish(take run, _ => "1") == :recorded
+  expect record.traces("t") == [trace_of("r", "", "src=1")]
+  expect left(edit record, [], "src=1") == "src"
+  expect ask(edit record, "t", "src=2") == :restore([change("src", "1", "2")])
+}
+
+test "a scratch file's name is in no list, but a restore removes what a person puts there" {
+  var record = Record.new()
+  var run = run_of(edit record, "t", "a=1", "tmp=1")
+  run.wrote("tmp", none)
+  run.wrote("x", "1")
+  expect record.finish(take run, _ => "1") == :recorded
+  expect ask(edit record, "t", "a=1 x=1") == :skip
+
+  world = "a=1 x=1 tmp=mine"
+  changes: List<Change> = [change("tmp", none, "mine")]
+  expect left(edit record, [], world) == "x"
+  plan =
+    record.plan([Task { name: "t", recipe: "r" }], name => look_in(world, name), (_, _) => true)
+  expect plan.steps.map(step => step.action) == [:restore(changes)]
+  expect ask(edit record, "t", world) == :restore(changes)
+}
+
+test "a restore counts as done, even if it isn't carried out" {
+  var record = Record.new()
+  ran(edit record, "t", "a=1", "x=1")
+  ran(edit record, "t", "a=2", "x=2 y=2")
+  expect ask(edit record, "t", "a=1 x=2 y=2") == :restore([change("x", "1", "2")])
+  expect record.pin("t")
+  expect record.pinned_traces("t") is [only] and only.outputs == contents("x=1")
+  expect left(edit record, ["t"], "a=1 x=2 y=2") == "y"
+  expect ask(edit record, "t", "a=2 x=2 y=2") == :skip
+  expect left(edit record, ["t"], "a=2 x=2 y=2") == ""
+}
+
+test "an output that's edited before its run finishes doesn't spoil the run" {
+  var record = Record.new()
+  ran(edit record, "t", "a=1", "x=1", rest: "x=2")
+  expect left(edit record, [], "a=1 x=2") == "x*"
+  expect ask(edit record, "t", "a=1 x=2") == :restore([change("x", "1", "2")])
+}
+
+test "a run that rewrites what a person put back has moved nothing, if a task had made that" {
+  var record = Record.new()
+  ran(edit record, "g", "", "in=1")
+  (put_back, listed) = each(("1", "out in*"), ("mine", ""))
+  var run = run_of(edit record, "t", "", "in=draft")
+  run.read("in", put_back)
+  run.wrote("in", "2")
+  run.wrote("out", "1")
+  record.abandon(take run)
+  expect left(edit record, [], "in=2 out=1") == listed
 }

@@ -1,6 +1,6 @@
 // Pins, as a user of the package sees them.
 import remembered { Decision, Record, Task, Trace, explain }
-import /helpers { ask, change, contents, look_in, old_record, ran, run_of, trace_of }
+import /helpers { ask, change, contents, look_in, old_record, ran, run_of, trace_of, why_run }
 
 // It has one task, t, which reads a. Its traces are named by what they found there.
 type Project { record: Record, files: Map<Text, Text> = Map(), copies: Set<(Text, Text)> = Set() }
@@ -216,4 +216,14 @@ test "a run that started before a pin takes it over only if it's recorded" {
   expect record.traces("t") == [pinned_trace("a=1", "x=1")]
   expect record.finish(take good, _ => "1") == :recorded
   expect record.traces("t") == [pinned_trace("a=1", "")]
+}
+
+test "a rerun takes over a pin, though only a passing failure of look caused it" {
+  var record = Record.new()
+  ran(edit record, "t", "a=1", "x=1")
+  expect record.pin("t")
+  reasons = why_run(edit record, "t", "a=1 x=?")
+  expect explain(reasons) == "x couldn't be checked"
+  ran(edit record, "t", "a=1", "x=9", reasons)
+  expect record.traces("t") == [pinned_trace("a=1", "x=9")]
 }
