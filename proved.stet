@@ -673,7 +673,7 @@ pub fn leftovers_after_rewriting(
   run.read(name, theirs)
   for report in after {
     invariant if is_theirs {
-      run.disturbed.has(name) or (run.inputs.has(name) and run.inputs[name] == theirs)
+      run.has_intrusion(name) or (run.inputs.has(name) and run.inputs[name] == theirs)
     }
 
     pass_on(report, edit run)

@@ -20,7 +20,7 @@ import ./reason
 import ./run as runs
 import ./trace as traces { Survey, finds, finds_all, is_change_of, is_same_run, leaves }
 import ./written {
-  Written, note_outputs, note_run, notes, notes_run, passes_over, sorts_out, sweep,
+  Written, note_reuse, note_run, notes_reuse, notes_run, passes_over, sorts_out, sweep,
 }
 
 pub type Change = traces.Change
@@ -289,7 +289,7 @@ pub fn Record.decide<E>(
   claim if succeeds and result is not :run(_) {
     @traces(task).first() is some(used)
       and is_repeated(used, recipe, look)
-      and notes(@written, old @written, used.inputs, used.outputs, Set())
+      and notes_reuse(@written, old @written, used)
       and @goes_by(task, used)
       and if result is :restore(changes) {
         restores(changes, used, look) and is_restorable(used, recipe, look, has_copy)
@@ -314,7 +314,7 @@ pub fn Record.decide<E>(
   decision = @decision(task, chosen)
   if chosen is :skip(at) | :restore(at, _) {
     edit known = @histories[task]
-    note_outputs(edit @written, known.traces[at].inputs, known.traces[at].outputs, disturbed: Set())
+    note_reuse(edit @written, known.traces[at])
     known.reuse(at)
   }
 
@@ -355,10 +355,7 @@ pub fn Record.start(edit self, task: Str, recipe: Str, reasons: Reasons = [:forc
   claim @has_names_of(task, old self)
   claim @setback(task) == :unfinished and @why_last_ran(task) == reasons
   claim result.task == task and result.recipe == recipe and result.reasons == reasons
-  claim result.inputs.is_empty() and result.outputs.is_empty() and result.conflicts.is_empty()
-  claim result.disturbed.is_empty()
-    and result.intrusions.is_empty()
-    and result.overwritten.is_empty()
+  claim result.has_no_reports()
   claim result.number == @last_started and result.number > old @last_started
   claim not @has_overtaken(result)
 

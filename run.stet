@@ -1,4 +1,5 @@
-// Collects what a task reads and writes while it runs, and notices if its inputs change.
+// Collects what a task reads and writes while it runs, and notices if its inputs change or it meets
+// someone else's work.
 import ./reason { Reasons }
 import ./trace { Change, Contents, Fingerprint, changes_to, finds_all, is_change_of }
 
@@ -14,22 +15,18 @@ pub unique type Run {
   pub readonly outputs: Contents,
   // The first report for each name that contradicted an earlier one.
   pub readonly conflicts: Map<Text, Change>,
-  // The names under which a read found something that someone else had put there during the run.
-  internal readonly disturbed: Set<Text>,
-  // What those reads have found under each name, since the run last wrote it.
-  internal readonly intrusions: Map<Text, Set<Fingerprint>>,
-  // What the run read under each name and then wrote over or removed, apart from its own work.
-  internal readonly overwritten: Map<Text, Set<Fingerprint>>,
+  // A name is here once a read has shown that someone else made or changed it during the run.
+  intrusions: Map<Text, Intrusion>,
 }
+
+// What those reads found under one name, before and since the run's last write to it.
+type Intrusion { before_write: Set<Fingerprint> = Set(), since_write: Set<Fingerprint> = Set() }
 
 // This isn't Run.new, so that the package's users can only get a run from a record.
 pub fn new_run(task: Str, recipe: Str, take reasons: Reasons, number: Int) -> Run {
   claim result.number == number
   claim result.task == task and result.recipe == recipe and result.reasons == old reasons
-  claim result.inputs.is_empty() and result.outputs.is_empty() and result.conflicts.is_empty()
-  claim result.disturbed.is_empty()
-    and result.intrusions.is_empty()
-    and result.overwritten.is_empty()
+  claim result.has_no_reports()
 
   Run {
     task,
@@ -39,21 +36,28 @@ pub fn new_run(task: Str, recipe: Str, take reasons: Reasons, number: Int) -> Ru
     inputs: Map(),
     outputs: Map(),
     conflicts: Map(),
-    disturbed: Set(),
     intrusions: Map(),
-    overwritten: Map(),
   }
 }
 
-internal spec fn Run.overwrote(self, name: Str, fingerprint: Str) -> Bool {
-  @overwritten.get(name) is some(lost) and lost.has(fingerprint)
+internal spec fn Run.has_no_reports(self) -> Bool {
+  @inputs.is_empty() and @outputs.is_empty() and @conflicts.is_empty() and @intrusions.is_empty()
 }
+
+internal fn Run.has_intrusion(self, name: Str) -> Bool { @intrusions.has(name) }
 
 // Says that the run has read this under a name, and wasn't just reading back what it wrote.
 internal spec fn Run.has_met(self, name: Str, fingerprint: Str) -> Bool {
   (@inputs.get(name) is some(some(first)) and first == fingerprint)
-    or (@intrusions.get(name) is some(later) and later.has(fingerprint))
-    or @overwrote(name, fingerprint)
+    or (@intrusions.get(name) is some(it)
+      and (it.before_write.has(fingerprint) or it.since_write.has(fingerprint)))
+}
+
+// Says that the run met this under a name, and then wrote or removed that name.
+internal spec fn Run.overwrote(self, name: Str, fingerprint: Str) -> Bool {
+  @outputs.has(name)
+    and ((@inputs.get(name) is some(some(first)) and first == fingerprint)
+      or (@intrusions.get(name) is some(it) and it.before_write.has(fingerprint)))
 }
 
 // Says that no report is taken back: an input keeps what it was first read as, and a conflict
@@ -99,12 +103,15 @@ pub fn Run.read(edit self, name: Str, found: Str?) {
 
   claim @notes_conflict(old self, name, reported, found)
   claim every other: Text {
-    @disturbed.has(other)
-      == ((old @disturbed).has(other)
+    @has_intrusion(other)
+      == ((old self).has_intrusion(other)
         or (other == name and found is not none and reported.has(name) and reported[name] != found))
   }
 
-  claim identical(@overwritten, old @overwritten)
+  claim every other: Text, fingerprint: Text {
+    @overwrote(other, fingerprint) == (old self).overwrote(other, fingerprint)
+  }
+
   claim every other: Text, fingerprint: Text {
     @has_met(other, fingerprint)
       == ((old self).has_met(other, fingerprint)
@@ -122,9 +129,9 @@ pub fn Run.read(edit self, name: Str, found: Str?) {
   if earlier is some(known) {
     if known == found { return }
     @note_conflict(Change { name, recorded: known, found })
-    theirs = found else return
-    @disturbed.add(name)
-    @intrusions.get_or_insert(name, Set()).add(theirs)
+    if found is some(theirs) {
+      @intrusions.get_or_insert(name, Intrusion {}).since_write.add(theirs)
+    }
   } else {
     @inputs[name] = found
   }
@@ -140,7 +147,7 @@ pub fn Run.wrote(edit self, name: Str, written: Str?) {
 
   claim if @conflicts.is_empty() and @inputs.has(name) { @inputs[name] == written }
   claim identical(@inputs, old @inputs) and @notes_conflict(old self, name, @inputs, written)
-  claim identical(@disturbed, old @disturbed)
+  claim every other: Text { @has_intrusion(other) == (old self).has_intrusion(other) }
   claim every other: Text, fingerprint: Text {
     @has_met(other, fingerprint) == (old self).has_met(other, fingerprint)
       and @overwrote(other, fingerprint)
@@ -155,9 +162,8 @@ pub fn Run.wrote(edit self, name: Str, written: Str?) {
     @note_conflict(Change { name, recorded: known, found: written })
   }
 
-  if @inputs.get(name) is some(some(first)) { @overwritten.get_or_insert(name, Set()).add(first) }
-  if @intrusions.swap_remove(name) is some(later) {
-    @overwritten.get_or_insert(name, Set()).add_all(later)
+  if edit @intrusions.get(name) is some(intrusion) {
+    intrusion.before_write.add_all(replace(edit intrusion.since_write, Set()))
   }
 
   @outputs[name] = written
@@ -165,6 +171,32 @@ pub fn Run.wrote(edit self, name: Str, written: Str?) {
 
 fn Run.note_conflict(edit self, take change: Change) {
   if not @conflicts.has(change.name) { @conflicts[change.name] = change }
+}
+
+// Says that the run removed or left changed something that it read, and that isn't what `made` has
+// for that name.
+pub fn has_displaced_work(run: Run, made: Map<Text, Fingerprint>) -> Bool {
+  claim result == any name: Text, theirs: Text {
+    run.overwrote(name, theirs)
+      and run.outputs.get(name) != some(some(theirs))
+      and made.get(name) != theirs
+  }
+
+  for name, output in run.outputs {
+    // An input is always read before it's written, or it wouldn't be one.
+    if run.inputs.get(name) is some(some(first)) and output != first and made.get(name) != first {
+      prove run.overwrote(name, first)
+      return true
+    }
+
+    intrusion = run.intrusions.get(name) else continue
+    for theirs in intrusion.before_write {
+      prove run.overwrote(name, theirs)
+      if output != theirs and made.get(name) != theirs { return true }
+    }
+  }
+
+  false
 }
 
 // Lists what changed under a run: what its own reports showed, and then each other input that's no

@@ -1,7 +1,15 @@
-// Remembers everything that tasks have written, so that an output can be found even after the trace
-// or the task that made it is gone.
-import ./run { Run }
-import ./trace { Contents, Fingerprint, finds }
+// Remembers which outputs are the tasks' own work, so that one can be found even after the trace or
+// the task that made it is gone. A person's work is kept out, or it would be offered for removal.
+//
+// When a run ends, or a trace is used again, the first of these that fits an output applies:
+// 1. The run may have moved a person's work. Any of its outputs could hold the only copy, so all
+//    are forgotten. This never fits a trace, since a run that changes what it read leaves none.
+// 2. The output was removed. It's forgotten, since a later file of that name is someone else's.
+// 3. The task only rewrote someone else's work, as a formatter does a source file. That still
+//    belongs to whoever made it, so what's remembered of the name stays as it was.
+// 4. Otherwise it's the task's own, and its fingerprint is remembered.
+import ./run { Run, has_displaced_work }
+import ./trace { Contents, Fingerprint, Trace, finds }
 
 // The fingerprint that each output was last given.
 pub type Written = Map<Text, Fingerprint>
@@ -16,89 +24,109 @@ pub data Leftovers {
 
 internal spec fn Leftovers.names(self) -> [Text] { @untouched + @still_read + @edited + @unchecked }
 
-// Says that `after` is `before` with one run's outputs noted, and nothing else.
-pub spec fn notes(
+// Says that `after` has what it should for one name, if no work was moved.
+spec fn notes_output(
   after: Written,
   before: Written,
-  inputs: Contents,
+  name: Str,
   outputs: Contents,
-  disturbed: Set<Text>,
+  was_anothers: Bool,
 ) -> Bool {
-  every name: Text {
-    was_anothers =
-      disturbed.has(name) or (inputs.get(name) is some(some(found)) and before.get(name) != found)
-    match outputs.get(name) {
-      none => after.get(name) == before.get(name)
-      some(none) => not after.has(name)
-      some(some(output)) => if was_anothers {
-        after.get(name) == before.get(name)
-      } else {
-        after.get(name) == output
-      }
+  match outputs.get(name) {
+    none => after.get(name) == before.get(name)
+    some(none) => not after.has(name)
+    some(some(output)) => if was_anothers {
+      after.get(name) == before.get(name)
+    } else {
+      after.get(name) == output
     }
   }
 }
 
-// Notes a run's outputs. What it only rewrote, as a formatter does a source file, still belongs to
-// whoever made it, and mustn't be offered for removal when the formatter goes. That holds too for
-// the `disturbed` names, which someone made or edited during the run. What it removed is forgotten,
-// since a later file of that name is someone else's.
-pub fn note_outputs(
-  edit written: Written,
-  inputs: Contents,
-  outputs: Contents,
-  disturbed: Set<Text>,
-) {
-  claim notes(written, old written, inputs, outputs, disturbed)
+spec fn began_as_anothers(name: Str, inputs: Contents, before: Written) -> Bool {
+  inputs.get(name) is some(some(found)) and before.get(name) != found
+}
 
-  for name, output in outputs {
-    fingerprint = output else {
-      written.swap_remove(name)
-      continue
-    }
-
-    if disturbed.has(name) { continue }
-    if inputs.get(name) is some(some(before)) and written.get(name) != before { continue }
-    written[name] = fingerprint
+// Says that `after` is `before` once a trace has been used again.
+pub spec fn notes_reuse(after: Written, before: Written, trace: Trace) -> Bool {
+  every name: Text {
+    notes_output(after, before, name, trace.outputs, began_as_anothers(name, trace.inputs, before))
   }
 }
 
 // Says that `after` is `before` once a run has ended.
 pub spec fn notes_run(after: Written, before: Written, run: Run) -> Bool {
-  has_displaced_work = any name: Text, theirs: Text {
+  may_have_moved_work = any name: Text, theirs: Text {
     run.overwrote(name, theirs)
       and run.outputs.get(name) != some(some(theirs))
       and before.get(name) != theirs
   }
 
-  if has_displaced_work {
+  if may_have_moved_work {
     every name: Text {
       if run.outputs.has(name) { not after.has(name) } else { after.get(name) == before.get(name) }
     }
   } else {
-    notes(after, before, run.inputs, run.outputs, run.disturbed)
+    every name: Text {
+      was_anothers = run.has_intrusion(name) or began_as_anothers(name, run.inputs, before)
+      notes_output(after, before, name, run.outputs, was_anothers)
+    }
   }
 }
 
-// Notes the outputs of a run that has ended. But if it may have moved a person's work, any of them
-// could hold the only copy, so they're all disowned.
+// Notes the outputs of a run that has ended, however it did.
 pub fn note_run(edit written: Written, run: Run) {
   claim notes_run(written, old written, run)
 
-  if may_have_moved_work(run, written) {
+  if has_displaced_work(run, written) {
     for name, _ in run.outputs { written.swap_remove(name) }
-  } else {
-    note_outputs(edit written, run.inputs, run.outputs, run.disturbed)
+    return
+  }
+
+  for name, output in run.outputs {
+    invariant every other: Text {
+      if _rest.has(other) {
+        written.get(other) == (old written).get(other)
+      } else {
+        was_anothers = run.has_intrusion(other) or began_as_anothers(other, run.inputs, old written)
+        notes_output(written, old written, other, run.outputs, was_anothers)
+      }
+    }
+
+    is_rewrite = run.has_intrusion(name) or is_anothers_input(name, run.inputs, written)
+    note_output(edit written, name, output, is_rewrite)
   }
 }
 
-// Says that a run removed or left changed something that it read, and that no task had made.
-fn may_have_moved_work(run: Run, written: Written) -> Bool {
-  run.overwritten.any(
-    (name, lost) => lost.any(
-      theirs => run.outputs.get(name) != some(some(theirs)) and written.get(name) != theirs
-    )
-  )
+// Notes the outputs of a trace by which a task is skipped or restored.
+pub fn note_reuse(edit written: Written, trace: Trace) {
+  claim notes_reuse(written, old written, trace)
+
+  for name, output in trace.outputs {
+    invariant every other: Text {
+      if _rest.has(other) {
+        written.get(other) == (old written).get(other)
+      } else {
+        was_anothers = began_as_anothers(other, trace.inputs, old written)
+        notes_output(written, old written, other, trace.outputs, was_anothers)
+      }
+    }
+
+    is_rewrite = is_anothers_input(name, trace.inputs, written)
+    note_output(edit written, name, output, is_rewrite)
+  }
+}
+
+fn note_output(edit written: Written, name: Str, output: Fingerprint?, is_rewrite: Bool) {
+  match output {
+    none => { written.swap_remove(name) }
+    some(fingerprint) => if not is_rewrite { written[name] = fingerprint }
+  }
+}
+
+// Says that a task first found something under this name that no task had made.
+fn is_anothers_input(name: Str, inputs: Contents, written: Written) -> Bool {
+  inputs.get(name) is some(some(found)) and written.get(name) != found
 }
 
 // Says that a name is listed by what's there now, or else is gone and has been forgotten.
