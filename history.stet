@@ -188,7 +188,8 @@ pub fn History.add<E>(
   claim @starts_afresh()
 
   spec added = trace
-  is_pinned = drop_replaced(edit @traces, trace, is_forced, look)
+  var others = @traces.take()
+  is_pinned = drop_replaced(edit others, trace, is_forced, look)
   trace.is_pinned = is_pinned
 
   // What outlasts the new trace doesn't depend on whether that's pinned.
@@ -201,10 +202,7 @@ pub fn History.add<E>(
     older => outlasts(older, trace, is_forced, look),
     older => outlasts(older, added, is_forced, look),
   )
-  @produces = products(trace.outputs)
-  @tried_inputs = Set()
-  @traces.insert(0, trace)
-  @setback = none
+  @put_first(trace, others)
   @trim(limit)
 }
 
@@ -320,11 +318,19 @@ pub fn History.reuse(edit self, at: Size) {
   claim unpinned_count(@traces) == unpinned_count(old @traces)
   claim @starts_afresh()
 
-  trace = @traces.remove(at)
+  var others = @traces.take()
+  trace = others.remove(at)
+  @put_first(trace, others)
+}
+
+// Puts a trace before the others, and has the task go by it, and no longer by the runs that came to
+// nothing. Callers take the others out to work on, since `produces` must always cover the first.
+fn History.put_first(edit self, take trace: Trace, take others: List<Trace>) {
   @produces = products(trace.outputs)
   @tried_inputs = Set()
-  @traces.insert(0, trace)
   @setback = none
+  others.insert(0, trace)
+  @traces = others
 }
 
 // Notes what a run read and wrote, though it leaves no trace.

@@ -362,7 +362,7 @@ pub fn Record.start(edit self, task: Str, recipe: Str, reasons: Reasons = [:forc
   // A forced run may have started after this record was exported, and been finished on it anyway.
   @last_started = max(@last_started, @last_forced(task)) + 1
   run = runs.new_run(task, recipe, reasons, @last_started)
-  @note(run, :unfinished)
+  @set_last_run(run, setback: :unfinished)
   run
 }
 
@@ -427,28 +427,23 @@ pub fn Record.finish<E>(edit self, take run: Run, look: fn(Str) -> Fingerprint? 
     @setback((old run).task) is none
   }
 
+  // It can't be recorded, so it ends as if it had failed.
   if @has_overtaken(run) {
-    @note_attempt(run)
+    @abandon(take run)
     return :overtaken
   }
 
   changes = runs.changed_midway(run, look) catch e {
-    @end(run, :unfinished)
+    @end_without_trace(run, :unfinished)
     fail e
   }
 
   if not changes.is_empty() {
-    @end(run, :inputs_changed(changes))
+    @end_without_trace(run, :inputs_changed(changes))
     return :discarded(changes)
   }
 
-  @note(run, :unfinished)
-  note_run(edit @written, run)
-  trace = Trace { recipe: run.recipe, inputs: run.inputs, outputs: run.outputs }
-  is_forced = run.reasons.has(:forced)
-  edit known = @histories[run.task]
-  known.add(trace, is_forced, limit: @max_traces, look)
-  if is_forced { known.last_forced = run.number }
+  @end_with_trace(take run, look)
   :recorded
 }
 
@@ -462,29 +457,40 @@ pub fn Record.abandon(edit self, take run: Run) {
     @setback((old run).task) == :failed and @why_last_ran((old run).task) == (old run).reasons
   }
 
-  if @has_overtaken(run) { @note_attempt(run) } else { @end(run, :failed) }
+  @end_without_trace(run, :failed)
 }
 
-// Ends a run that leaves no trace, and that counts as its task's last.
-fn Record.end(edit self, run: Run, take setback: Setback) {
-  @note(run, setback)
-  @note_attempt(run)
+// Ends a run by making it its task's latest trace.
+fn Record.end_with_trace<E>(edit self, take run: Run, look: fn(Str) -> Fingerprint? fails E) {
+  @set_last_run(run, setback: none)
+  note_run(edit @written, run)
+  trace = Trace { recipe: run.recipe, inputs: run.inputs, outputs: run.outputs }
+  is_forced = run.reasons.has(:forced)
+  edit known = @histories[run.task]
+  known.add(trace, is_forced, limit: @max_traces, look)
+  if is_forced { known.last_forced = run.number }
 }
 
-// Notes what a run did, though it leaves no trace. What it wrote is out there all the same, and
-// what it read shows which tasks have to come before its own.
-fn Record.note_attempt(edit self, run: Run) {
+// Ends a run that leaves no trace. What it wrote is out there all the same, and what it read shows
+// which tasks have to come before its own. If it was overtaken, it isn't its task's last run.
+fn Record.end_without_trace(edit self, run: Run, take setback: Setback) {
   claim @has_traces_of(old self) and @differs_only_in(run.task, old self)
-  claim @has_last_run_of(run.task, old self)
   claim @last_forced(run.task) == (old self).last_forced(run.task)
   claim notes_run(@written, old @written, run) and @adds_attempt(run, old self)
+  claim if (old self).has_overtaken(run) {
+    @has_last_run_of(run.task, old self)
+  } else {
+    @setback(run.task) == old setback and @why_last_ran(run.task) == run.reasons
+  }
 
-  @histories[run.task].add_attempt(run.inputs, run.outputs)
+  if not @has_overtaken(run) { @set_last_run(run, setback) }
   note_run(edit @written, run)
+  @histories[run.task].add_attempt(run.inputs, run.outputs)
 }
 
-// Notes a run that has left no trace, or none so far.
-fn Record.note(edit self, run: Run, take setback: Setback) {
+// Makes a run the one that explanations speak of. This adds its task if that's new, or was
+// forgotten while the run was open.
+fn Record.set_last_run(edit self, run: Run, take setback: Setback?) {
   edit known = @histories.get_or_insert(run.task, History.new(run.reasons))
   known.last_reasons = run.reasons
   known.setback = setback
