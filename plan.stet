@@ -191,10 +191,6 @@ fn first_repeat(tasks: [Task]) -> Text? {
   none
 }
 
-const no_history = History.new([:no_trace])
-
-internal fn Record.history(self, task: Str) -> read History { @histories.get(task) else no_history }
-
 fn Record.footprint(self, task: Str) -> Footprint {
   claim every name: Text { result.reads.has(name) == @reads(task, name) }
   claim every name: Text { result.writes.has(name) == @writes(task, name) }

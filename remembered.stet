@@ -4,10 +4,13 @@
 //
 // Several calls take a `look`, which returns the fingerprint that a name has now, or none if it's
 // absent. If it can't tell, it should fail, and each call says what it makes of that.
+//
+// The terms that the claims use are in terms.stet, and the claims about several calls in
+// proved.stet.
 
 pub module
 
-part plan
+part plan, terms
 
 import bytes { Bytes }
 import ./checksum
@@ -111,161 +114,7 @@ pub fn Record.new(max_traces: TraceLimit = 8) -> Record {
   Record { max_traces, histories: Map(), written: Map() }
 }
 
-// Exports the whole record, for the caller to keep until its next start.
-pub fn Record.to_bytes(self) -> List<u8> { checksum.wrap(bytes.encode(self)) }
-
-pub fn Record.from_bytes(saved: [u8]) -> Record fails LoadError {
-  body = checksum.unwrap(saved) else fail :damaged
-  bytes.try_decode<Record>(body) else fail :incompatible
-}
-
-// `==` ignores the order of a trace's inputs and outputs, which answers and looks follow. A copy
-// has the same entries in the same order.
-pub proof fn restart_keeps_order(record: Record) {
-  claim bytes.is_copy(Record.from_bytes(record.to_bytes()), record)
-}
-
-// Returns a task's traces, with the one that it used most recently first.
-pub fn Record.traces(self, task: Str) -> [Trace] {
-  known = @histories.get(task) else return []
-  known.traces
-}
-
-spec fn Record.has_traces_of(self, other: Record) -> Bool {
-  every task: Text { identical(@traces(task), other.traces(task)) }
-}
-
-// Says that the limit is the same, and so is all that's remembered about every other task.
-spec fn Record.differs_only_in(self, task: Str, earlier: Record) -> Bool {
-  @max_traces == earlier.max_traces and every other: Text {
-    other == task or identical(@histories.get(other), earlier.histories.get(other))
-  }
-}
-
-spec fn Record.differs_only_in_traces(self, task: Str, earlier: Record) -> Bool {
-  @differs_only_in(task, earlier)
-    and identical(@written, earlier.written)
-    and @has_names_of(task, earlier)
-    and @has_last_run_of(task, earlier)
-}
-
-spec fn Record.has_last_run_of(self, task: Str, earlier: Record) -> Bool {
-  @setback(task) == earlier.setback(task) and @why_last_ran(task) == earlier.why_last_ran(task)
-}
-
-internal spec fn Record.has_history_of(self, task: Str, other: Record) -> Bool {
-  identical(@histories.get(task), other.histories.get(task))
-}
-
-internal spec fn Record.produces(self, task: Str, name: Str) -> Bool {
-  @histories.get(task) is some(known) and known.produces.has(name)
-}
-
-// Says that a run of a task read this name and left no trace, since the task last used one.
-internal spec fn Record.has_tried(self, task: Str, name: Str) -> Bool {
-  @histories.get(task) is some(known) and known.tried_inputs.has(name)
-}
-
-// Says that a task produces the same names as before, and has tried the same inputs.
-spec fn Record.has_names_of(self, task: Str, earlier: Record) -> Bool {
-  every name: Text {
-    @produces(task, name) == earlier.produces(task, name)
-      and @has_tried(task, name) == earlier.has_tried(task, name)
-  }
-}
-
-// Says that a task produces just what a trace left in place, and has tried no other inputs.
-spec fn Record.goes_by(self, task: Str, trace: Trace) -> Bool {
-  every name: Text {
-    @produces(task, name) == leaves(trace.outputs, name) and not @has_tried(task, name)
-  }
-}
-
-// Says that a run's task also produces what the run left in place, and has also tried its inputs.
-spec fn Record.adds_attempt(self, run: Run, earlier: Record) -> Bool {
-  every name: Text {
-    @produces(run.task, name) == (earlier.produces(run.task, name) or leaves(run.outputs, name))
-      and @has_tried(run.task, name) == (earlier.has_tried(run.task, name) or run.inputs.has(name))
-  }
-}
-
-// The fingerprint that a leftover of this name must have to be `untouched`.
-internal spec fn Record.last_written(self, name: Str) -> Fingerprint? { @written.get(name) }
-
-// Says that a task wrote this name, and that none of `tasks` produces it.
-spec fn Record.is_stray(self, name: Str, tasks: [Text]) -> Bool {
-  @written.has(name) and every task in tasks { not @produces(task, name) }
-}
-
-// Says that one of `tasks` found something under this name, in the trace that it used most
-// recently.
-spec fn Record.is_read(self, name: Str, tasks: [Text]) -> Bool {
-  any task in tasks {
-    @traces(task).first() is some(trace) and trace.inputs.get(name) is some(some(_))
-  }
-}
-
-// Says that a name could become a leftover with no further run, as a skip or a restore can make a
-// trace's outputs count again.
-spec fn Record.has_output(self, name: Str) -> Bool {
-  @written.has(name) or any task: Text {
-    any trace in @traces(task) { leaves(trace.outputs, name) }
-  }
-}
-
-// Says that what a run wrote has been noted, and that no other name has become an output.
-spec fn Record.notes_outputs_of(self, run: Run, earlier: Record) -> Bool {
-  notes_run(@written, earlier.written, run) and every name: Text {
-    if @has_output(name) { earlier.has_output(name) or leaves(run.outputs, name) }
-  }
-}
-
-// Returns the reasons that a task's latest run was started for, or none if it never ran.
-pub fn Record.why_last_ran(self, task: Str) -> Reasons? { @histories.get(task)?.last_reasons }
-
-// Puts reasons on one line, for a person to read.
-pub fn explain(reasons: [Reason]) -> Text { reason.explain(reasons) }
-
-// Says what makes each answer a right one.
-internal spec fn Record.justifies<E>(
-  self,
-  decision: Decision,
-  task: Str,
-  recipe: Str,
-  look: fn(Str) -> Fingerprint? fails E,
-  has_copy: fn(Str, Str) -> Bool fails E,
-) -> Bool {
-  past = @traces(task)
-  can_skip = any trace in past { is_up_to_date(trace, recipe, look) }
-  can_restore = any trace in past { is_restorable(trace, recipe, look, has_copy) }
-  match decision {
-    :skip => can_skip
-    :restore(changes) => not can_skip and any trace in past {
-      is_restorable(trace, recipe, look, has_copy) and restores(changes, trace, look)
-    }
-    :run(reasons) => not can_skip
-      and not can_restore
-      and reasons.size > 0
-      and is_complete(reasons, past, recipe, look, has_copy)
-      and (if @setback(task) is some(setback) { reasons.has(:last_run(setback)) })
-      and every why in reasons {
-        if why is :last_run(setback) {
-          @setback(task) == setback
-        } else {
-          is_borne_out(why, past, recipe, look, has_copy)
-        }
-      }
-  }
-}
-
-spec fn Record.setback(self, task: Str) -> Setback? {
-  known = @histories.get(task) else return none
-  known.setback
-}
-
-fn Record.last_forced(self, task: Str) -> Int { @history(task).last_forced }
-
-internal fn Record.has_overtaken(self, run: Run) -> Bool { run.number <= @last_forced(run.task) }
+// ## Deciding
 
 // Decides what to do about a task, and notes which trace a skip or a restore uses. `recipe` is the
 // fingerprint of how the task is done, such as its command, options and tool's version.
@@ -336,16 +185,10 @@ pub fn Record.preview<E>(
   @decision(task, choose(edit survey, @traces(task), recipe, look, has_copy))
 }
 
-fn Record.decision(self, task: Str, take chosen: Choice) -> Decision {
-  match take chosen {
-    :skip(_) => :skip
-    :restore(_, changes) => :restore(changes)
-    :run(reasons) => {
-      known = @histories.get(task) else return :run(reasons)
-      :run(known.with_setback(reasons))
-    }
-  }
-}
+// Puts reasons on one line, for a person to read.
+pub fn explain(reasons: [Reason]) -> Text { reason.explain(reasons) }
+
+// ## Running
 
 // Starts a run, for the reasons that `decide` gave or else by force. Report its reads and writes to
 // the result, and then pass that to `finish` or `abandon`. Until then it counts as unfinished.
@@ -460,41 +303,7 @@ pub fn Record.abandon(edit self, take run: Run) {
   @end_without_trace(run, :failed)
 }
 
-// Ends a run by making it its task's latest trace.
-fn Record.end_with_trace<E>(edit self, take run: Run, look: fn(Str) -> Fingerprint? fails E) {
-  @set_last_run(run, setback: none)
-  note_run(edit @written, run)
-  trace = Trace { recipe: run.recipe, inputs: run.inputs, outputs: run.outputs }
-  is_forced = run.reasons.has(:forced)
-  edit known = @histories[run.task]
-  known.add(trace, is_forced, limit: @max_traces, look)
-  if is_forced { known.last_forced = run.number }
-}
-
-// Ends a run that leaves no trace. What it wrote is out there all the same, and what it read shows
-// which tasks have to come before its own. If it was overtaken, it isn't its task's last run.
-fn Record.end_without_trace(edit self, run: Run, take setback: Setback) {
-  claim @has_traces_of(old self) and @differs_only_in(run.task, old self)
-  claim @last_forced(run.task) == (old self).last_forced(run.task)
-  claim notes_run(@written, old @written, run) and @adds_attempt(run, old self)
-  claim if (old self).has_overtaken(run) {
-    @has_last_run_of(run.task, old self)
-  } else {
-    @setback(run.task) == old setback and @why_last_ran(run.task) == run.reasons
-  }
-
-  if not @has_overtaken(run) { @set_last_run(run, setback) }
-  note_run(edit @written, run)
-  @histories[run.task].add_attempt(run.inputs, run.outputs)
-}
-
-// Makes a run the one that explanations speak of. This adds its task if that's new, or was
-// forgotten while the run was open.
-fn Record.set_last_run(edit self, run: Run, take setback: Setback?) {
-  edit known = @histories.get_or_insert(run.task, History.new(run.reasons))
-  known.last_reasons = run.reasons
-  known.setback = setback
-}
+// ## Leftovers
 
 // Lists the outputs that are still there, though none of `tasks` produces them. Pass every task
 // that exists, and not just those that were built this time. Call it after the runs have ended.
@@ -523,36 +332,6 @@ pub fn Record.leftovers<E>(
   sweep(edit @written, @produced_by(tasks), @outputs_read_by(tasks), look)
 }
 
-fn Record.produced_by(self, tasks: [Text]) -> Set<Text> {
-  claim every name: Text {
-    result.has(name) == any task in tasks { @produces(task, name) }
-  }
-
-  var produced = Set<Text>()
-  for task in tasks {
-    if @histories.get(task) is some(known) { produced.add_all(known.produces) }
-  }
-
-  produced
-}
-
-// Most inputs are sources, which can't be leftovers, so those aren't gathered.
-fn Record.outputs_read_by(self, tasks: [Text]) -> Set<Text> {
-  claim every name: Text {
-    result.has(name) == (@written.has(name) and @is_read(name, tasks))
-  }
-
-  var names = Set<Text>()
-  for task in tasks {
-    latest = @traces(task).first() else continue
-    for name, found in latest.inputs {
-      if found is not none and @written.has(name) { names.add(name) }
-    }
-  }
-
-  names
-}
-
 // Stops listing a leftover until a task produces it again. Call it for one that's meant to stay,
 // and for each that you remove, or a file that someone then puts there may be listed in its place.
 pub fn Record.disown(edit self, name: Str) {
@@ -565,8 +344,47 @@ pub fn Record.disown(edit self, name: Str) {
   @written.swap_remove(name)
 }
 
+// ## Pins
+
+// Pins the trace that a task used most recently, so that the limit never drops it. Returns false if
+// the task has no trace. A run that replaces a pinned trace takes over its pin.
+pub fn Record.pin(edit self, task: Str) -> Bool {
+  claim result == ((old self).traces(task).size > 0)
+  claim pins_first(@traces(task), (old self).traces(task))
+    and @differs_only_in_traces(task, old self)
+  claim result or identical(self, old self)
+
+  edit known = @histories.get(task) else return false
+  known.pin()
+}
+
+// Takes off all of a task's pins, and drops any traces that are then over the limit.
+pub fn Record.unpin(edit self, task: Str) {
+  claim unpins(@traces(task), (old self).traces(task).first_items(@max_traces))
+  claim @differs_only_in_traces(task, old self)
+
+  edit known = @histories.get(task) else return
+  known.unpin(@max_traces)
+}
+
+// Returns a task's pinned traces, with the one that it used most recently first. Keep a copy of
+// each of their outputs, or they can't be restored.
+pub fn Record.pinned_traces(self, task: Str) -> List<Trace> {
+  claim identical(result, pinned(@traces(task)))
+
+  @traces(task).filter(trace => trace.is_pinned)
+}
+
+// ## Showing and trimming what's remembered
+
 // Lists every task that the record knows of.
 pub fn Record.tasks(self) -> List<Text> { @histories.keys().sorted() }
+
+// Returns a task's traces, with the one that it used most recently first.
+pub fn Record.traces(self, task: Str) -> [Trace] { @history(task).traces }
+
+// Returns the reasons that a task's latest run was started for, or none if it never ran.
+pub fn Record.why_last_ran(self, task: Str) -> Reasons? { @histories.get(task)?.last_reasons }
 
 // Drops a task's reasons and traces, pinned or not. Its outputs count as leftovers until it has run
 // again, so to have it done again, force it instead.
@@ -606,31 +424,103 @@ pub fn Record.set_max_traces(edit self, max_traces: TraceLimit) {
   @max_traces = max_traces
 }
 
-// Pins the trace that a task used most recently, so that the limit never drops it. Returns false if
-// the task has no trace. A run that replaces a pinned trace takes over its pin.
-pub fn Record.pin(edit self, task: Str) -> Bool {
-  claim result == ((old self).traces(task).size > 0)
-  claim pins_first(@traces(task), (old self).traces(task))
-    and @differs_only_in_traces(task, old self)
-  claim result or identical(self, old self)
+// ## Saving
 
-  edit known = @histories.get(task) else return false
-  known.pin()
+// Exports the whole record, for the caller to keep until its next start.
+pub fn Record.to_bytes(self) -> List<u8> { checksum.wrap(bytes.encode(self)) }
+
+pub fn Record.from_bytes(saved: [u8]) -> Record fails LoadError {
+  body = checksum.unwrap(saved) else fail :damaged
+  bytes.try_decode<Record>(body) else fail :incompatible
 }
 
-// Takes off all of a task's pins, and drops any traces that are then over the limit.
-pub fn Record.unpin(edit self, task: Str) {
-  claim unpins(@traces(task), (old self).traces(task).first_items(@max_traces))
-  claim @differs_only_in_traces(task, old self)
-
-  edit known = @histories.get(task) else return
-  known.unpin(@max_traces)
+// `==` ignores the order of a trace's inputs and outputs, which answers and looks follow. A copy
+// has the same entries in the same order.
+pub proof fn restart_keeps_order(record: Record) {
+  claim bytes.is_copy(Record.from_bytes(record.to_bytes()), record)
 }
 
-// Returns a task's pinned traces, with the one that it used most recently first. Keep a copy of
-// each of their outputs, or they can't be restored.
-pub fn Record.pinned_traces(self, task: Str) -> List<Trace> {
-  claim identical(result, pinned(@traces(task)))
+// ## Helpers
 
-  @traces(task).filter(trace => trace.is_pinned)
+// A saved history must have a reason for its last run, so this has one, though there was no run.
+// Nothing shows it, since `why_last_ran` doesn't come here.
+const no_history = History.new([:no_trace])
+
+// A task that the record doesn't know reads as one with an empty history. Only a run adds a task,
+// so a call that edits a history gets it from `histories`, and does nothing if there's none.
+internal fn Record.history(self, task: Str) -> read History { @histories.get(task) else no_history }
+
+fn Record.last_forced(self, task: Str) -> Int { @history(task).last_forced }
+
+internal fn Record.has_overtaken(self, run: Run) -> Bool { run.number <= @last_forced(run.task) }
+
+fn Record.decision(self, task: Str, take chosen: Choice) -> Decision {
+  match take chosen {
+    :skip(_) => :skip
+    :restore(_, changes) => :restore(changes)
+    :run(reasons) => :run(@history(task).with_setback(reasons))
+  }
+}
+
+// Makes a run the one that explanations speak of. This adds its task if that's new, or was
+// forgotten while the run was open.
+fn Record.set_last_run(edit self, run: Run, take setback: Setback?) {
+  edit known = @histories.get_or_insert(run.task, History.new(run.reasons))
+  known.last_reasons = run.reasons
+  known.setback = setback
+}
+
+// Ends a run by making it its task's latest trace.
+fn Record.end_with_trace<E>(edit self, take run: Run, look: fn(Str) -> Fingerprint? fails E) {
+  @set_last_run(run, setback: none)
+  note_run(edit @written, run)
+  trace = Trace { recipe: run.recipe, inputs: run.inputs, outputs: run.outputs }
+  is_forced = run.reasons.has(:forced)
+  edit known = @histories[run.task]
+  known.add(trace, is_forced, limit: @max_traces, look)
+  if is_forced { known.last_forced = run.number }
+}
+
+// Ends a run that leaves no trace. What it wrote is out there all the same, and what it read shows
+// which tasks have to come before its own. If it was overtaken, it isn't its task's last run.
+fn Record.end_without_trace(edit self, run: Run, take setback: Setback) {
+  claim @has_traces_of(old self) and @differs_only_in(run.task, old self)
+  claim @last_forced(run.task) == (old self).last_forced(run.task)
+  claim notes_run(@written, old @written, run) and @adds_attempt(run, old self)
+  claim if (old self).has_overtaken(run) {
+    @has_last_run_of(run.task, old self)
+  } else {
+    @setback(run.task) == old setback and @why_last_ran(run.task) == run.reasons
+  }
+
+  if not @has_overtaken(run) { @set_last_run(run, setback) }
+  note_run(edit @written, run)
+  @histories[run.task].add_attempt(run.inputs, run.outputs)
+}
+
+fn Record.produced_by(self, tasks: [Text]) -> Set<Text> {
+  claim every name: Text {
+    result.has(name) == any task in tasks { @produces(task, name) }
+  }
+
+  var produced = Set<Text>()
+  for task in tasks { produced.add_all(@history(task).produces) }
+  produced
+}
+
+// Most inputs are sources, which can't be leftovers, so those aren't gathered.
+fn Record.outputs_read_by(self, tasks: [Text]) -> Set<Text> {
+  claim every name: Text {
+    result.has(name) == (@written.has(name) and @is_read(name, tasks))
+  }
+
+  var names = Set<Text>()
+  for task in tasks {
+    latest = @traces(task).first() else continue
+    for name, found in latest.inputs {
+      if found is not none and @written.has(name) { names.add(name) }
+    }
+  }
+
+  names
 }
