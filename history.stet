@@ -326,6 +326,8 @@ pub fn History.reuse(edit self, at: Size) {
 // Puts a trace before the others, and has the task go by it, and no longer by the runs that came to
 // nothing. Callers take the others out to work on, since `produces` must always cover the first.
 fn History.put_first(edit self, take trace: Trace, take others: List<Trace>) {
+  claim identical(@traces, [old trace] + old others) and @starts_afresh()
+
   @produces = products(trace.outputs)
   @tried_inputs = Set()
   @setback = none
