@@ -8,7 +8,8 @@ import ./choice {
   is_borne_out, is_complete, is_first_repeated, is_repeated, is_restorable, is_up_to_date, restores,
 }
 import ./remembered {
-  Action, Decision, Leftovers, Outcome, Plan, Reasons, Record, RepeatedTask, Run, Step, Task,
+  Action, Decision, Leftovers, Outcome, Plan, Reason, Reasons, Record, RepeatedTask, Run, Step,
+  Task,
 }
 import ./trace { Change, Contents, Fingerprint, Trace, is_same_run }
 

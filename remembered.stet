@@ -434,9 +434,11 @@ pub fn Record.from_bytes(saved: [u8]) -> Record fails LoadError {
   bytes.try_decode<Record>(body) else fail :incompatible
 }
 
-// `==` ignores the order of a trace's inputs and outputs, which answers and looks follow. A copy
-// has the same entries in the same order.
+// A restart gives an equal record. But `==` ignores the order of a trace's inputs and outputs,
+// which answers and looks follow, so it's also a copy, which has the same entries in the same
+// order.
 pub proof fn restart_keeps_order(record: Record) {
+  claim Record.from_bytes(record.to_bytes()) == record
   claim bytes.is_copy(Record.from_bytes(record.to_bytes()), record)
 }
 

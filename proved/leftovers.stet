@@ -56,6 +56,24 @@ spec fn displaces(reports: [Report], name: Str, fingerprint: Str) -> Bool {
     and last.fingerprint != fingerprint
 }
 
+// Starts a run, which makes any reports at all and then reads `theirs` under a name.
+fn start_and_read(edit record: Record, task: Str, before: [Report], name: Str, theirs: Str) -> Run {
+  var run = record.start(task, "recipe")
+  for at, report in before {
+    invariant every done in before[..at] { not done.is_write or run.outputs.has(done.name) }
+    invariant if run.outputs.get(name) is some(written) {
+      any done in before[..at] {
+        done.is_write and done.name == name and done.fingerprint == written
+      }
+    }
+
+    pass_on(report, edit run)
+  }
+
+  run.read(name, theirs)
+  run
+}
+
 // A harm behind the rule on a person's work: at any point, a run reads something that no task made,
 // and what it turns that into is offered for removal as a task's own work.
 pub fn leftovers_after_rewriting(
@@ -75,19 +93,8 @@ pub fn leftovers_after_rewriting(
     was_made(old record, before, name, world.present.get(name))
   }
 
-  var run = record.start(task, "recipe")
-  for at, report in before {
-    invariant if run.outputs.get(name) is some(written) {
-      any done in before[..at] {
-        done.is_write and done.name == name and done.fingerprint == written
-      }
-    }
-
-    pass_on(report, edit run)
-  }
-
+  var run = start_and_read(edit record, task, before, name, theirs)
   spec is_theirs = not was_made(old record, before, name, theirs)
-  run.read(name, theirs)
   for report in after {
     invariant if is_theirs {
       run.has_intrusion(name) or (run.inputs.has(name) and run.inputs[name] == theirs)
@@ -124,20 +131,8 @@ pub fn end_after_moving(
     }
   }
 
-  var run = record.start(task, "recipe")
-  for at, report in before {
-    invariant every done in before[..at] { not done.is_write or run.outputs.has(done.name) }
-    invariant if run.outputs.get(name) is some(written) {
-      any done in before[..at] {
-        done.is_write and done.name == name and done.fingerprint == written
-      }
-    }
-
-    pass_on(report, edit run)
-  }
-
+  var run = start_and_read(edit record, task, before, name, theirs)
   spec is_theirs = not was_made(old record, before, name, theirs)
-  run.read(name, theirs)
   for at, report in after {
     invariant every done in before { not done.is_write or run.outputs.has(done.name) }
     invariant every done in after[..at] { not done.is_write or run.outputs.has(done.name) }

@@ -75,6 +75,26 @@ proof fn restores_agree<E>(
   }
 }
 
+// A name has at most one true reason as an input and one as an output. So reasons that are all
+// true, and that name each difference, are all the true ones.
+proof fn gives_each_true_reason<E>(
+  decision: Decision,
+  past: [Trace],
+  recipe: Str,
+  look: fn(Str) -> Fingerprint? fails E,
+  has_copy: fn(Str, Str) -> Bool fails E,
+) {
+  claim if decision is :run(reasons)
+      and is_complete(reasons, past, recipe, look, has_copy)
+      and every why in reasons {
+        why is :last_run(_) or is_borne_out(why, past, recipe, look, has_copy)
+      } {
+    every why: Reason {
+      if is_borne_out(why, past, recipe, look, has_copy) { reasons.has(why) }
+    }
+  }
+}
+
 // The harm behind the rule on plans: a dry run says one thing, and the build does another.
 // `record_then` is the record when the step's turn comes, in which other tasks may have changed.
 fn decide_as_planned<E>(
@@ -197,27 +217,11 @@ fn decide_as_planned<E>(
     }
 
     prove if decision is :run(reasons) {
-      every change: Change {
-        if is_borne_out(:input_changed(change), past, recipe, later, has_copy) {
-          reasons.has(:input_changed(change))
-        }
+      every why: Reason {
+        if is_borne_out(why, past, recipe, later, has_copy) { reasons.has(why) }
       }
-    }
-
-    prove if decision is :run(reasons) {
-      every change: Change {
-        if is_borne_out(:output_lost(change), past, recipe, later, has_copy) {
-          reasons.has(:output_lost(change))
-        }
-      }
-    }
-
-    prove if decision is :run(reasons) {
-      every name: Text {
-        if is_borne_out(:unchecked(name), past, recipe, later, has_copy) {
-          reasons.has(:unchecked(name))
-        }
-      }
+    } by {
+      gives_each_true_reason(decision, past, recipe, later, has_copy)
     }
 
     prove if step.action is :run(planned) and decision is :run(reasons) {

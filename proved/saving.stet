@@ -4,10 +4,6 @@ part of proved
 
 import crc
 
-pub proof fn restart_changes_nothing(record: Record) {
-  claim Record.from_bytes(record.to_bytes()) == record
-}
-
 // Nothing loads without the header and a checksum of all that follows.
 pub proof fn loading_checks_every_byte(saved: [u8]) {
   claim if Record.from_bytes(saved) succeeds {
