@@ -11,28 +11,30 @@ import sha256
 // Change this whenever `shout` changes what it writes.
 const recipe = "shout 1"
 
+fn state_folder(folder: Path) -> Path { "{folder}/.remembered" }
+fn record_path(folder: Path) -> Path { "{state_folder(folder)}/record" }
+fn copy_path(folder: Path, fingerprint: Str) -> Path { "{state_folder(folder)}/{fingerprint}" }
+
 fn fingerprint_of(content: [u8]) -> Fingerprint { codec.hex(sha256.sha256(content)) }
 
 // Only a missing file is absent. Any other trouble is a failure.
-fn read_if_there(folder: Path, name: Str) -> List<u8>? {
-  io.read("{folder}/{name}") catch io.Error { reason: :missing, .. } { return none }
+fn read_if_there(path: Path) -> List<u8>? {
+  io.read(path) catch io.Error { reason: :missing, .. } { return none }
 }
 
 // A folder or a pipe gets a fingerprint that no file has, since it's known not to be the file that
 // was recorded.
 fn look(folder: Path, name: Str) -> Fingerprint? {
-  content = read_if_there(folder, name) catch io.Error { reason: :is_folder | :not_file, .. } {
+  content = read_if_there("{folder}/{name}") catch io.Error { reason: :is_folder | :not_file, .. } {
     return "not a file"
   }
 
   fingerprint_of(try content)
 }
 
-fn copy_path(folder: Path, fingerprint: Str) -> Path { "{folder}/.remembered/{fingerprint}" }
-
 // This fingerprints the very bytes that the task gets, so the two can't disagree.
 fn read_input(edit run: Run, folder: Path, name: Str) -> List<u8> {
-  content = read_if_there(folder, name)
+  content = read_if_there("{folder}/{name}")
   run.read(name, content.map(found => fingerprint_of(found)))
   content else []
 }
@@ -57,7 +59,7 @@ fn put_back(folder: Path, change: Change) {
 
 // A copy that has been damaged is no copy.
 fn has_copy(folder: Path, fingerprint: Str) -> Bool {
-  look("{folder}/.remembered", fingerprint) == fingerprint
+  look(state_folder(folder), fingerprint) == fingerprint
 }
 
 fn say(name: Str, news: Str) {
@@ -106,10 +108,10 @@ fn build_all(edit record: Record, folder: Path) {
 type IncompatibleRecord { path: Path }
 
 // An incompatible record is left alone, since the version that saved it can still use it.
-fn load(state: Path) -> Record {
-  saved = read_if_there(state, "record") else return Record.new()
+fn load(path: Path) -> Record {
+  saved = read_if_there(path) else return Record.new()
   Record.from_bytes(saved) catch e {
-    if e is :incompatible { fail IncompatibleRecord { path: "{state}/record" } }
+    if e is :incompatible { fail IncompatibleRecord { path } }
     Console.print("starting over, because {e}")
     Record.new()
   }
@@ -124,18 +126,15 @@ fn hide_names(state: Path) {
 }
 
 fn update(folder: Path) {
-  state: Path = "{folder}/.remembered"
-  io.make_folders(state)
-  var record = load(state)
-  hide_names(state)
+  io.make_folders(state_folder(folder))
+  var record = load(record_path(folder))
+  hide_names(state_folder(folder))
 
   // The record is saved after a failure too, so that the next build can explain it.
-  build_all(edit record, folder) catch e {
-    io.save_private("{state}/record", record.to_bytes())
-    fail e
-  }
-
-  io.save_private("{state}/record", record.to_bytes())
+  var failure: io.Error? = none
+  build_all(edit record, folder) catch e { failure = e }
+  io.save_private(record_path(folder), record.to_bytes())
+  if failure is some(e) { fail e }
 }
 
 fn main() -> u8 {
