@@ -42,7 +42,7 @@ SPEC.md and README.md give the rest.
 ### Leftovers
 - A task *produces* the outputs of its latest trace, and whatever its failed or discarded runs have written since. A name that several tasks write is left over only when none of them produces it.
 - A task *still reads* the inputs that it found present in its latest trace, whatever fingerprint they had then. What only an older trace or a failed or discarded run has read doesn't count, even if that trace is pinned.
-- Something that a run read is a person's unless the record, when the run ends, has that fingerprint down as the name's last output. So what's been disowned counts as a person's, and a name that was only found absent doesn't. If the run removed a person's work or left it changed, even work that was put there during the run, every name that it wrote is disowned, however it ends. Otherwise, if it wrote a name under which it had found a person's work, or a change that someone else made during the run, the record keeps what it had for that name.
+- Something that a run read, and hadn't written itself, is a person's unless the record, when the run ends, has that fingerprint down as the name's last output. So what's been disowned counts as a person's, and a name that was only found absent doesn't. If the run removed a person's work or left it changed, even work that was put there during the run, every name that it wrote is disowned, however it ends. Otherwise, if it wrote a name under which it had found a person's work, or a change that someone else made during the run, the record keeps what it had for that name.
 - A leftover that `leftovers` finds to be gone is forgotten, and so is an output that a run or a restore removes, until a task produces it again.
 - A forgotten task produces nothing, even if it's passed to `leftovers`. A task that isn't passed keeps its traces until it's forgotten.
 
